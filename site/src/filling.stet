@@ -1,46 +1,84 @@
-// Shares out the connections by raising everyone together, like water in joined vessels.
-//
-// The water rises in ticks, and `max_count` ticks make one connection per instance. The first tick
-// of each level raises the services that have one instance, the second those that have two, and so
-// on. That's the tie-breaking rule. It also makes a share depend only on the water's height and the
-// service's own numbers, so neither a name nor a place in the list can matter.
-import ./service { Count, Limit, Service, max_count }
+// Turns a limit and a list of services into their shares, and states the rules that those keep.
+import ./promises { cannot_rise, has_no_complaint, least_during, open_during }
+import ./service { Limit, Service, max_services }
 import ./share { Share, at_minimum, peak }
-
-const max_height = max_count * max_count
-
-type Height = Int where 0 <= it <= max_height
+import ./water { fill_to, highest_fit }
 
 pub type Outcome = short(missing: Int) | shared(List<Share>)
 
 pub fn allocate(services: [Service], limit: Limit) -> Outcome {
+  require services.size <= max_services
+  claim never panics
+  claim terminates
+
+  // There's no allocation just when the minimums can't fit, and then the shortfall is exact.
+  claim (result is :short(_))
+    == (any service in services { least_during(services, service) > limit })
+  claim if result is :short(missing) {
+    (every service in services { least_during(services, service) <= limit + missing })
+      and (any service in services { least_during(services, service) == limit + missing })
+  }
+
+  // Each service gets one share, from its minimum to what it would like.
+  claim if result is :shared(shares) {
+    shares.map(share => share.service) == services and every share in shares {
+      share.service.minimum <= share.per_instance <= share.service.wanted
+    }
+  }
+
+  // The database never runs out, whichever service is deploying.
+  claim if result is :shared(shares) {
+    every deploying in shares { open_during(shares, deploying) <= limit }
+  }
+
+  // The shares are fair, and as large as fair shares can be.
+  claim if result is :shared(shares) {
+    every share in shares {
+      every other in shares { has_no_complaint(share, other) }
+    }
+  }
+
+  claim if result is :shared(shares) {
+    every share in shares {
+      share.per_instance == share.service.wanted or cannot_rise(shares, share, limit)
+    }
+  }
+
   needed = peak(at_minimum(services))
   if needed > limit { return :short(needed - limit) }
 
-  :shared(fill_to(services, highest_fit(services, limit)))
-}
-
-fn share_at(service: Service, height: Height) -> Share {
-  level = height / max_count
-  offer = if service.instances <= height % max_count { level + 1 } else { level }
-  Share { service, per_instance: offer.clamp(service.minimum, service.wanted) }
-}
-
-fn fill_to(services: [Service], height: Height) -> List<Share> {
-  services.map(service => share_at(service, height))
-}
-
-fn fits(services: [Service], height: Height, limit: Limit) -> Bool {
-  peak(fill_to(services, height)) <= limit
-}
-
-// Higher water never takes fewer connections, so a binary search finds the last height that fits.
-fn highest_fit(services: [Service], limit: Limit) -> Height {
-  var fitting = 0, too_high = max_height + 1
-  while too_high - fitting > 1 {
-    middle = (fitting + too_high) / 2
-    if fits(services, middle, limit) { fitting = middle } else { too_high = middle }
+  height = highest_fit(services, limit)
+  shares = fill_to(services, height)
+  prove every share in shares { not share.is_hungry() or cannot_rise(shares, share, limit) } by {
+    if share.is_hungry() { water.nobody_can_rise(services, height, limit, share) }
   }
 
-  fitting
+  :shared(shares)
+}
+
+pub proof fn order_changes_nothing(services: [Service], reordered: [Service], limit: Limit) {
+  require services.size <= max_services and is_permutation(services, reordered)
+  claim match (allocate(services, limit), allocate(reordered, limit)) {
+    (:shared(before), :shared(after)) => is_permutation(before, after)
+    (:short(before), :short(after)) => before == after
+    else => false
+  }
+
+  water.minimums_ignore_order(services, reordered)
+  if peak(at_minimum(services)) <= limit {
+    water.height_ignores_order(services, reordered, limit)
+    water.filling_ignores_order(services, reordered, highest_fit(services, limit))
+  }
+}
+
+pub proof fn a_higher_limit_takes_from_nobody(services: [Service], lower: Limit, higher: Limit) {
+  require services.size <= max_services and lower <= higher
+  claim if allocate(services, lower) is :shared(before) {
+    allocate(services, higher) is :shared(after)
+      and every i in 0..services.size { before[i].per_instance <= after[i].per_instance }
+  }
+
+  if peak(at_minimum(services)) <= lower {
+    water.nothing_higher_fits(services, highest_fit(services, lower), higher)
+  }
 }

@@ -1,5 +1,5 @@
 import ./helpers { Sketch, services_of, sketched }
-import ./service { max_limit }
+import ./service { max_count, max_limit }
 
 fn pool_sizes(services: [Service], limit: Limit) -> List<Int>? {
   :shared(shares) = allocate(services, limit) else return none

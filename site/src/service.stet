@@ -4,6 +4,9 @@
 pub const max_limit = 999_999
 pub const max_count = 9_999
 
+// No browser could hold this many. It only tells the prover that a sum over them can't overflow.
+pub const max_services = 1_000_000_000
+
 pub type Limit = Int where 1 <= it <= max_limit
 
 // A number of instances, or of connections for one instance.
