@@ -37,3 +37,13 @@ pub fn peak(shares: [Share]) -> Int {
 pub fn at_minimum(services: [Service]) -> List<Share> {
   services.map(service => Share { service, per_instance: service.minimum })
 }
+
+pub fn at_wanted(services: [Service]) -> List<Share> {
+  services.map(service => Share { service, per_instance: service.wanted })
+}
+
+// The shares whose deployment takes the whole reserve. There are several if they tie.
+pub fn costliest(shares: [Share]) -> List<Share> {
+  largest = reserve(shares)
+  shares.filter(share => share.total() == largest)
+}

@@ -41,6 +41,13 @@ pub fn highest_fit(services: [Service], limit: Limit) -> Height {
   fitting
 }
 
+// The lowest limit at which a hungry share would get one more connection for each instance.
+pub fn limit_for_one_more(services: [Service], share: Share) -> Int {
+  require share.is_hungry()
+
+  peak(fill_to(services, share.per_instance * max_count + share.service.instances))
+}
+
 // The rest of this file is lemmas, for the claims in filling.stet.
 
 pub proof fn higher_takes_more(services: [Service], low: Height, high: Height) {

@@ -1,0 +1,72 @@
+// The sentences that explain a result.
+import ./allocation { Allocation, Cap, Turn }
+import ./share { Share, costliest, in_use, peak, reserve }
+
+const most_names_listed = 3
+
+// Joins names as in "A, B and C". They're sorted, so that reordering doesn't reword a sentence.
+pub fn names_of(shares: [Share]) -> Text {
+  var names: List<Text> = shares.map(share => "{share.service.name}").sorted()
+  if names.size > most_names_listed {
+    names.truncate(most_names_listed - 1)
+    names.push("{shares.size - names.size} others")
+  }
+
+  last = names.pop() else return "nobody"
+  if names.is_empty() { last } else { "{names.join(", ")} and {last}" }
+}
+
+pub table verdict(cap: Cap) -> Text {
+  :met                            => "Need met"
+  :at_minimum(_)                  => "Held at its minimum"
+  :ahead(_)                       => "Won the tie-break"
+  :next_in_line(_) or :waiting(_) => "Capped by the limit"
+}
+
+pub fn explanation(allocation: Allocation, share: Share) -> Text {
+  size = share.per_instance.with_commas()
+  match allocation.cap(share) {
+    :met => "Only its own request caps it: it has the {size} that it would like."
+    :at_minimum(turn) => "Its minimum of {size} is already above {waterline(turn)}, "
+      + "so it gets no more until the others catch up."
+    :ahead(turn) => "Leftovers go to services with fewer instances, so it's one above "
+      + "{waterline(turn)}. It's capped there until {names_of(turn.takers)} can catch up."
+    :next_in_line(turn) => "{whose_turn(turn, share)} {price(turn, allocation.spare)}."
+    :waiting(turn) => "It waits behind {names_of(turn.takers)}, with fewer instances, "
+      + "whose next step {price(turn, allocation.spare)}."
+  }
+}
+
+fn waterline(turn: Turn) -> Text { "the waterline of {turn.level.with_commas()}" }
+
+fn whose_turn(turn: Turn, share: Share) -> Text {
+  others = turn.takers.filter(taker => taker != share)
+  if others.is_empty() { return "It's next in line, but one more per instance" }
+  "It ties with {names_of(others)}, and raising them together"
+}
+
+fn price(turn: Turn, spare: Int) -> Text {
+  var text = "takes {connections(turn.cost())}"
+  if turn.held_back > 0 {
+    text.add(" ({turn.running.with_commas()} to run, {turn.held_back.with_commas()} for a deploy)")
+  }
+
+  match spare {
+    0 => "{text}, and none are spare"
+    1 => "{text}, and only 1 is spare"
+    else => "{text}, and only {spare.with_commas()} are spare"
+  }
+}
+
+pub fn connections(count: Int) -> Text { count.with_noun("connection", "connections") }
+
+pub fn instances(count: Int) -> Text { count.with_noun("instance", "instances") }
+
+// Says where a shortfall comes from, given everyone at their minimum.
+pub fn shortfall(minimums: [Share], limit: Int) -> Text {
+  largest = costliest(minimums)
+  deployer = if largest.size > 1 { "any one of {names_of(largest)}" } else { names_of(largest) }
+  "The minimums take {connections(in_use(minimums))}, and deploying {deployer} takes "
+    + "{reserve(minimums).with_commas()} more. That's {peak(minimums).with_commas()}, "
+    + "and the limit is {limit.with_commas()}."
+}
