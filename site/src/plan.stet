@@ -9,7 +9,7 @@ pub Plan is Json
 
 pub type Setting = name(Name) | instances(Count) | minimum(Count) | wanted(Count)
 
-// These are chosen so that each is capped for a different reason.
+// Between them, these show each of the things that can cap a share.
 pub const sample = Plan {
   limit: 400,
   services: [

@@ -32,7 +32,7 @@ pub fn explanation(allocation: Allocation, share: Share) -> Text {
     :ahead(turn) => "Leftovers go to services with fewer instances, so it's one above "
       + "{waterline(turn)}. It's capped there until {names_of(turn.takers)} can catch up."
     :next_in_line(turn) => "{whose_turn(turn, share)} {price(turn, allocation.spare)}."
-    :waiting(turn) => "It waits behind {names_of(turn.takers)}, with fewer instances, "
+    :waiting(turn) => "Fewer instances go first, so it waits behind {names_of(turn.takers)}, "
       + "whose next step {price(turn, allocation.spare)}."
   }
 }

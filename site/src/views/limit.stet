@@ -1,0 +1,39 @@
+import ../service { max_limit }
+import ../share { at_minimum, at_wanted, peak }
+import ../state
+import ./stepper { Stepper }
+
+// The slider's track is colored by what each limit would mean: too few, shared out, or plenty.
+pub view LimitControl() {
+  live limit = state.current.limit
+  live for_minimums = peak(at_minimum(state.current.services))
+  live for_everything = peak(at_wanted(state.current.services))
+
+  // This leaves the limit out, or the track would stretch while it's being dragged.
+  live track_end = (@for_everything * 6 / 5).clamp(100, max_limit)
+
+  <section class="limit" aria-label="The database">
+    <Stepper
+      label="Connection limit"
+      hint="For all services"
+      number={@limit}
+      least={1}
+      most={max_limit}
+      on.change={state.set_limit(value)}
+    />
+    <input
+      type="range"
+      aria-label="Slide the connection limit"
+      min="1"
+      max={@track_end}
+      value={min(@limit, @track_end)}
+      style.--minimums="{@for_minimums * 100 / @track_end}%"
+      style.--everything="{@for_everything * 100 / @track_end}%"
+      on.input={state.set_limit(value)}
+    />
+    <p class="marks">
+      <small>"Minimums fit at " <b>{@for_minimums.with_commas()}</b></small>
+      <small>"All needs met at " <b>{@for_everything.with_commas()}</b></small>
+    </p>
+  </section>
+}

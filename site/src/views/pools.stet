@@ -1,0 +1,56 @@
+// The results: a card for each service, with its pool size and the reason for it.
+import ../allocation { Allocation }
+import ../service { Service }
+import ../share { Share }
+import ../state
+import ../water { limit_for_one_more }
+import ../wording
+
+pub view Pools() {
+  <section class="pools">
+    <h2>"Pool sizes"</h2>
+    for service in state.current.services { <Pool service={service}/> }
+  </section>
+}
+
+view Pool(service: Service) {
+  <article class="pool">
+    <header>
+      <div>
+        <h3>{service.name}</h3>
+        <small class="asked">
+          "{wording.instances(service.instances)} · needs {service.minimum.with_commas()} · "
+          "likes {service.wanted.with_commas()}"
+        </small>
+      </div>
+    </header>
+    <Result id={service.id}/>
+  </article>
+}
+
+pub view Result(id: Int) {
+  if state.outcome is :short(missing) {
+    <p class="no-size">"No pool size: the limit is {wording.connections(missing)} short."</p>
+  }
+  if state.allocated is some(allocated)
+      and allocated.shares.first_where(it => it.service.id == id) is some(share) {
+    <PoolSize allocation={allocated} share={share}/>
+  }
+}
+
+view PoolSize(allocation: Allocation, share: Share) {
+  <div class="result" class.met={not share.is_hungry()}>
+    <p class="size"><strong>{share.per_instance}</strong> " per instance"</p>
+    <div class="facts">
+      <b class="verdict">{wording.verdict(allocation.cap(share))}</b>
+      <span class="total">"{wording.connections(share.total())} in all"</span>
+      if share.is_hungry() {
+        limit = limit_for_one_more(state.current.services, share)
+        <span class="outlook">
+          "Gets {share.per_instance + 1} at a limit of {limit.with_commas()}"
+        </span>
+      }
+    </div>
+    <p class="reason">{wording.explanation(allocation, share)}</p>
+  </div>
+}

@@ -1,0 +1,12 @@
+/* Controls line up at the bottom, so that longer words never move them from under a thumb. */
+.stepper { display: flex; align-items: end; gap: 0.3rem }
+.words { display: grid; flex: 1; align-self: center; min-width: 0; line-height: 1.2 }
+strong { font-size: 1.05rem; font-weight: 800 }
+[role="alert"] { color: var(--short); font-weight: 700 }
+
+button, input { flex: none; height: var(--thumb); padding: 0; border: 2px solid var(--ink) }
+button { width: var(--thumb); background: var(--ink); color: #fff }
+button:active { background: var(--water) }
+button :global(svg) { width: 1.5rem; height: 1.5rem; stroke-width: 3 }
+input { width: 4.75rem; color: var(--ink); font-size: 1.55rem; font-weight: 800; text-align: center }
+input.long { font-size: 1.05rem }
