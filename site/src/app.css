@@ -14,6 +14,7 @@ main, .overview { gap: 1.25rem }
   header { margin-bottom: 1.5rem }
   h1 { font-size: 2.1rem }
   main { grid-template-columns: repeat(2, minmax(0, 1fr)); gap: 3rem }
+  .overview { --vessel-height: clamp(9rem, 100vh - 38rem, 20rem) }
 }
 
 @media (min-width: 60rem) and (min-height: 44rem) {

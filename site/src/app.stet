@@ -2,6 +2,7 @@ import ./state
 import ./views/limit { LimitControl }
 import ./views/pools { Pools }
 import ./views/shortfall { Shortfall }
+import ./views/vessels { Vessels }
 
 view Page() {
   <div class="page light">
@@ -11,8 +12,11 @@ view Page() {
     </header>
     <main>
       <div class="overview">
-        if state.outcome is :short(missing) { <Shortfall missing={missing}/> }
         <LimitControl/>
+        if state.outcome is :short(missing) { <Shortfall missing={missing}/> }
+        if state.allocated is some(allocation) and not allocation.shares.is_empty() {
+          <Vessels allocation={allocation}/>
+        }
       </div>
       <div class="details">
         <Pools/>

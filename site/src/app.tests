@@ -1,5 +1,5 @@
-import test_tabs { css, open_tab, role }
-import ./page_helpers { enter, sizes }
+import test_tabs { BrowserTab, css, open_tab }
+import ./page_helpers { enter, percent_of, sizes }
 
 with test_tabs
 
@@ -78,4 +78,27 @@ test "if the minimums don't fit, there's a shortfall and no allocation" {
   expect sizes(tab) == "4 2 2 1 14"
   tab.click("Decrease Connection limit")
   expect tab.is_visible("Short by 1 connection")
+}
+
+// Gives the percentage in the style of one part of each vessel, to the nearest whole number.
+fn heights(tab: BrowserTab, part: Str) -> List<Int> {
+  List.filled_by(
+    tab.count(css(".vessel")),
+    i => percent_of(tab, ".vessel:nth-child({i + 1}) {part}"),
+  )
+}
+
+test "the vessels are drawn to one scale, on which the largest wish of 22 is the top" {
+  tab = open_tab("/")
+  expect tab.texts(css(".vessel .figure")) == ["11 ×8", "10 ×12", "11 ×3", "5 ×4", "14 ×1"]
+  expect tab.texts(css(".vessel .name")) == tab.texts(css(".pool h3"))
+  expect heights(tab, ".glass") == [91, 73, 82, 23, 100]
+  expect heights(tab, ".water") == [50, 45, 50, 23, 64]
+  expect heights(tab, ".floor") == [18, 9, 9, 5, 64]
+  expect tab.is_visible("Waterline: 10 per instance") and percent_of(tab, ".waterline") == 45
+
+  enter(tab, "Connection limit", "640")
+  expect tab.is_visible("Every vessel is full") and tab.count(css(".waterline")) == 0
+  enter(tab, "Connection limit", "111")
+  expect tab.count(css(".vessel")) == 0
 }

@@ -8,3 +8,10 @@ pub fn enter(tab: BrowserTab, label: Str, text: Str) {
 
 // The large numbers, from the top of the list down.
 pub fn sizes(tab: BrowserTab) -> Text { tab.texts(css(".pool .size strong")).join(" ") }
+
+// Reads a style such as "height: 45.4%", and rounds it.
+pub fn percent_of(tab: BrowserTab, selector: Str) -> Int {
+  style = tab.attribute(css(selector), "style") else panic("{selector} has no style")
+  number = (style.cut('%').0.cut(':').1 else "").trim().to_float() else panic("can't read {style}")
+  number.round().to_int_clamped(-1000, 1000)
+}
