@@ -1,6 +1,8 @@
 import ./state
+import ./views/budget { Budget, Deployments }
 import ./views/limit { LimitControl }
 import ./views/pools { Pools }
+import ./views/rules { Rules }
 import ./views/shortfall { Shortfall }
 import ./views/vessels { Vessels }
 
@@ -16,10 +18,15 @@ view Page() {
         if state.outcome is :short(missing) { <Shortfall missing={missing}/> }
         if state.allocated is some(allocation) and not allocation.shares.is_empty() {
           <Vessels allocation={allocation}/>
+          <Budget allocation={allocation} limit={state.current.limit}/>
         }
       </div>
       <div class="details">
         <Pools/>
+        if state.allocated is some(allocation) and not allocation.shares.is_empty() {
+          <Deployments shares={allocation.shares} limit={state.current.limit}/>
+        }
+        <Rules/>
       </div>
     </main>
   </div>
