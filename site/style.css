@@ -1,6 +1,6 @@
 @import "stet/look";
 
-@palette { color: #0a4fc2; buttons: ink }
+@palette { color: #0a4fc2 }
 
 /* Dark ink on white is what survives sunlight, so the page stays light, and has no pale text. */
 :root {
@@ -41,5 +41,8 @@ button.large {
   font-size: 1rem;
   font-weight: 700;
 }
+
+button.large:where(:not(.primary)) { background: #fff; color: var(--ink) }
+button.large.primary { border-color: var(--deep); background: var(--deep) }
 
 :root:has(:modal) { overflow: hidden }

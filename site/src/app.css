@@ -1,5 +1,5 @@
 /* The padding at the bottom keeps the end of the page clear of the limit's control. */
-.page { max-width: 40rem; margin-inline: auto; padding: 0.75rem 1rem 11rem }
+.page { max-width: 40rem; margin-inline: auto; padding: 0.75rem 1rem 11rem; color: var(--ink) }
 
 header { display: grid; grid-template-columns: 1fr auto; align-items: center; margin-bottom: 1rem }
 header p { grid-column: 1 / -1; color: var(--soft-ink); font-size: 0.95rem }

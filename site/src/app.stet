@@ -1,5 +1,6 @@
 import ./state
 import ./views/budget { Budget, Deployments }
+import ./views/editor { Editor }
 import ./views/limit { LimitControl }
 import ./views/pools { Pools }
 import ./views/rules { Rules }
@@ -29,5 +30,6 @@ view Page() {
         <Rules/>
       </div>
     </main>
+    <Editor/>
   </div>
 }

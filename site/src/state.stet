@@ -1,7 +1,7 @@
 // The plan that's on the page, and the only functions that change it.
 import ./allocation { Allocation }
 import ./filling { allocate }
-import ./plan { sample }
+import ./plan { Setting, sample }
 import ./service { Limit }
 
 pub var current = sample
@@ -14,4 +14,12 @@ pub live allocated = if @outcome is :shared(shares) {
   none
 }
 
+pub live shares = @allocated?.shares else []
+
 pub fn set_limit(limit: Limit) { @current.limit = limit }
+
+pub fn adjust(id: Int, setting: Setting) { @current.adjust(id, setting) }
+
+pub fn add_service() -> Int { @current.add() }
+
+pub fn remove_service(id: Int) { @current.remove(id) }

@@ -70,3 +70,14 @@ pub fn shortfall(minimums: [Share], limit: Int) -> Text {
     + "{reserve(minimums).with_commas()} more. That's {peak(minimums).with_commas()}, "
     + "and the limit is {limit.with_commas()}."
 }
+
+// Says whose pool size has moved, apart from the service that's being adjusted.
+pub fn effect_on_others(id: Int, before: [Share], after: [Share]) -> Text? {
+  moves = after.filter_map(share => {
+    was = try before.first_where(earlier => earlier.service.id == share.service.id)
+    if share.service.id == id or was.per_instance == share.per_instance { return none }
+    "{share.service.name} {was.per_instance} → {share.per_instance}"
+  })
+
+  if moves.is_empty() { none } else { "This also moves {moves.join(", ")}." }
+}

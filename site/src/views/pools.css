@@ -1,6 +1,8 @@
 .pools { display: grid; grid-template-columns: minmax(0, 1fr); gap: 0.75rem }
 .pool { padding: 0.9rem 1rem; border: 2px solid var(--ink); border-radius: 1rem }
 header { display: flex; align-items: start; justify-content: space-between; gap: 0.5rem }
+header button { flex: none }
+button.add { border-style: dashed }
 
 .result {
   --tone: var(--deep);

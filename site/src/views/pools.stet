@@ -1,15 +1,23 @@
 // The results: a card for each service, with its pool size and the reason for it.
+import icons { Icon }
 import ../allocation { Allocation }
 import ../service { Service }
 import ../share { Share }
 import ../state
 import ../water { limit_for_one_more }
 import ../wording
+import ./editor
 
 pub view Pools() {
   <section class="pools">
     <h2>"Pool sizes"</h2>
     for service in state.current.services { <Pool service={service}/> }
+    if state.current.services.is_empty() {
+      <p>"No services yet. Add each one that connects to this database."</p>
+    }
+    <button class="large add" on.click={editor.open_new()}>
+      <Icon name={icons.plus}/>"Add a service"
+    </button>
   </section>
 }
 
@@ -23,6 +31,9 @@ view Pool(service: Service) {
           "likes {service.wanted.with_commas()}"
         </small>
       </div>
+      <button class="large" aria-label="Adjust {service.name}" on.click={editor.open(service.id)}>
+        "Adjust"
+      </button>
     </header>
     <Result id={service.id}/>
   </article>

@@ -16,7 +16,7 @@ figcaption b { display: flex; align-items: center; gap: 0.5rem; font-size: 1.1re
   background: var(--deep);
 }
 
-.vessel { flex: 1 0 3.9rem; width: 3.9rem; color: var(--deep); line-height: 1.2; text-align: center }
+.vessel { display: block; padding: 0; flex: 1 0 3.9rem; width: 3.9rem; color: var(--deep); line-height: 1.2; text-align: center }
 .vessel.met { color: var(--met) }
 .vessel > span { display: block }
 

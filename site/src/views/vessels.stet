@@ -1,6 +1,7 @@
 // Draws each service as a vessel that's as tall as its wish, and filled to its share.
 import ../allocation { Allocation }
 import ../share { Share }
+import ./editor
 
 // One outsized wish would flatten everyone's water, so the picture stops at this many times the
 // deepest share, and a taller vessel fades out at the top.
@@ -39,7 +40,13 @@ pub view Vessels(allocation: Allocation) {
 view Vessel(share: Share, top: Int) {
   live service = share.service
 
-  <div class="vessel" class.met={not share.is_hungry()} style.flex-grow={@service.instances}>
+  <button
+    class="vessel plain"
+    aria-label="{@service.name}: {share.per_instance} of the {@service.wanted} it would like"
+    on.click={editor.open(@service.id)}
+    class.met={not share.is_hungry()}
+    style.flex-grow={@service.instances}
+  >
     <span class="stage">
       <span
         class="glass"
@@ -51,7 +58,7 @@ view Vessel(share: Share, top: Int) {
     </span>
     <span class="figure"><b>{share.per_instance}</b>" ×{@service.instances}"</span>
     <span class="name">{@service.name}</span>
-  </div>
+  </button>
 }
 
 fn picture_top(shares: [Share]) -> Int {

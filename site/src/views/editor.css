@@ -1,0 +1,29 @@
+.editor {
+  width: min(100%, 30rem);
+  max-height: 96dvh;
+  margin-inline: auto;
+  padding: 1rem 1rem 0;
+  border-radius: 1.25rem 1.25rem 0 0;
+  background: #fff;
+  color: var(--ink);
+}
+
+.parts, .numbers { display: grid; grid-template-columns: minmax(0, 1fr); gap: 0.5rem }
+.numbers { padding-top: 0.75rem; border-top: 1px solid var(--line) }
+.name { height: 3rem; border: 2px solid var(--ink); font-size: 1.3rem; font-weight: 800 }
+.effect { padding: 0.4rem 0.7rem; border-radius: 0.6rem; background: #fff1c7; font-weight: 700 }
+[role="alert"] { color: var(--short); font-weight: 700 }
+
+footer { display: grid; grid-template-columns: 1fr 2fr; gap: 1rem; padding-block: 1rem }
+button.remove { border-color: var(--short); color: var(--short) }
+
+/* If the sheet has to scroll, it's the words that do. */
+@media (min-height: 30rem) {
+  .controls { position: sticky; bottom: 0; background: #fff }
+}
+
+/* On a wide screen, the vessels stay in sight beside the sheet. */
+@media (min-width: 60rem) {
+  .editor { margin-inline: calc(50% + 1rem) auto; width: min(50% - 2.5rem, 36.5rem) }
+  .editor::backdrop { background: #071a3333; backdrop-filter: none }
+}

@@ -1,0 +1,121 @@
+// The sheet in which one service is adjusted. It grows upward from the bottom of the screen, with
+// the controls last, so they stay under the thumb while the sentences above them change length.
+import unicode
+import widgets/dialog
+import ../service { Name, Service, max_count, max_name_length }
+import ../share { Share }
+import ../state
+import ../wording
+import ./pools { Result }
+import ./stepper { Stepper }
+
+var open_id: Int? = none
+var shares_at_opening: List<Share> = []
+
+pub fn open(id: Int) {
+  @shares_at_opening = state.shares
+  @open_id = id
+}
+
+pub fn open_new() {
+  @shares_at_opening = state.shares
+  @open_id = state.add_service()
+}
+
+// Some phones leave the focus in a field when a button is tapped, and a field that's removed with
+// the focus never reports its entry. So the focus is moved out first.
+action close() {
+  skip if running
+
+  Window.focus("done")
+  await next_draw()
+  @open_id = none
+}
+
+fn remove(service: Service) {
+  @open_id = none
+  state.remove_service(service.id)
+}
+
+pub view Editor() {
+  if @open_id is some(id) and state.current.find(id) is some(service) {
+    <dialog.Sheet
+      side={:bottom}
+      class="editor"
+      aria-label="Adjusting {service.name}"
+      on.close={close()}
+    >
+      <div class="parts">
+        <NameField service={service}/>
+        <div aria-live="polite"><Result id={id}/></div>
+        if wording.effect_on_others(id, @shares_at_opening, state.shares) is some(effect) {
+          <p class="effect">{effect}</p>
+        }
+        <div class="controls">
+          <Numbers service={service}/>
+          <footer>
+            <button class="large remove" on.click={remove(service)}>"Remove"</button>
+            <button id="done" class="large primary" autofocus on.click={close()}>"Done"</button>
+          </footer>
+        </div>
+      </div>
+    </dialog.Sheet>
+  }
+}
+
+view NameField(service: Service) {
+  var problem: Text? = none
+
+  fn rename(text: Str) {
+    @problem = none
+    name = Name.of(unicode.trim(text)) else {
+      @problem = "A name needs 1 to {max_name_length} characters."
+      return
+    }
+
+    if state.current.owner_of(name) is some(owner) and owner != service.id {
+      @problem = "Another service is already called {name}."
+    } else {
+      state.adjust(service.id, :name(name))
+    }
+  }
+
+  <input
+    class="name"
+    aria-label="Name"
+    autocomplete="off"
+    maxlength={max_name_length}
+    value="{service.name}"
+    on.change={rename(value)}
+  />
+  if @problem is some(problem) { <p role="alert">{problem}</p> }
+}
+
+view Numbers(service: Service) {
+  <div class="numbers">
+    <Stepper
+      label="Instances"
+      hint="Running at once"
+      number={service.instances}
+      least={1}
+      most={max_count}
+      on.change={state.adjust(service.id, :instances(value))}
+    />
+    <Stepper
+      label="Needs at least"
+      hint="Per instance"
+      number={service.minimum}
+      least={1}
+      most={max_count}
+      on.change={state.adjust(service.id, :minimum(value))}
+    />
+    <Stepper
+      label="Would like"
+      hint="Per instance"
+      number={service.wanted}
+      least={service.minimum}
+      most={max_count}
+      on.change={state.adjust(service.id, :wanted(value))}
+    />
+  </div>
+}

@@ -1,0 +1,87 @@
+import test_tabs { css, open_tab }
+import ../page_helpers { enter, percent_of, sizes }
+
+with test_tabs
+
+// By hand, at a waterline of 15: 120 + 60 + 45 + 20 + 15, and 120 held back, make 380. Reports,
+// Search and Storefront then rise for 8, and Checkout's 16 don't fit in the 12 that are left.
+test "scaling a service down gives the others more, and the sheet says who moved" {
+  tab = open_tab("/")
+  tab.click("Adjust Storefront")
+  expect tab.count(css(".effect")) == 0
+  enter(tab, "Instances", "4")
+  expect tab.texts(css(".editor .size strong")) == ["16"]
+  expect tab.is_visible("This also moves Checkout 11 → 15, Search 11 → 16, Reports 14 → 16.")
+  tab.click("Done")
+  expect sizes(tab) == "15 16 16 5 16" and tab.count(css(".editor")) == 0
+}
+
+test "a service can't like less than it needs" {
+  tab = open_tab("/")
+  tab.click("Mailer: 5 of the 5 it would like")
+  enter(tab, "Needs at least", "6")
+  expect tab.value("Would like") == "6" and tab.is_disabled("Decrease Would like")
+  enter(tab, "Would like", "3")
+  expect tab.is_visible("Use a whole number from 6 to 9999.")
+  tab.click("Increase Would like")
+  tab.click("Decrease Needs at least")
+  tab.click("Done")
+  expect tab.texts(css(".asked"))[3] == "4 instances · needs 5 · likes 7"
+}
+
+test "an entry counts though Enter was never pressed" {
+  tab = open_tab("/")
+  tab.click("Adjust Mailer")
+  tab.type("Would like", "2")
+  if each(true, false) { tab.click("Done") } else { tab.press("escape") }
+  expect sizes(tab) == "11 10 11 2 14"
+}
+
+test "a shortfall that's caused in the sheet shows there" {
+  tab = open_tab("/")
+  tab.click("Adjust Reports")
+  enter(tab, "Instances", "20")
+  expect tab.texts(css(".editor .no-size")) == ["No pool size: the limit is 226 connections short."]
+  expect tab.count(css(".size")) == 0 and tab.count(css(".shortfall button")) == 1
+
+  // No limit that the page takes would be enough for these.
+  enter(tab, "Instances", "9999")
+  enter(tab, "Needs at least", "9999")
+  expect tab.count(css(".shortfall button")) == 0
+}
+
+test "a name can't be blank or another service's" {
+  tab = open_tab("/")
+  tab.click("Adjust Mailer")
+  enter(tab, "Name", "  ")
+  expect tab.is_visible("A name needs 1 to 40 characters.")
+  enter(tab, "Name", "search")
+  expect tab.is_visible("Another service is already called search.")
+  expect tab.value("Name") == "Mailer"
+  enter(tab, "Name", " MAILER ")
+  tab.click("Done")
+  expect tab.texts(css(".pool h3"))[3] == "MAILER" and sizes(tab) == "11 10 11 5 14"
+}
+
+test "every service can be removed, and another added" {
+  tab = open_tab("/")
+  for name in tab.texts(css(".pool h3")) {
+    tab.click("Adjust {name}")
+    tab.click("Remove")
+  }
+
+  expect tab.is_visible("No services yet. Add each one that connects to this database.")
+  tab.click("Add a service")
+  expect tab.value("Name") == "Service 1"
+  tab.click("Done")
+  expect tab.texts(css(".budget li")) == ["20 in pools", "20 for a deploy", "360 spare"]
+}
+
+test "an outsized wish gains nothing, and doesn't flatten the picture" {
+  tab = open_tab("/")
+  tab.click("Adjust Search")
+  enter(tab, "Would like", "9999")
+  tab.click("Done")
+  expect sizes(tab) == "11 10 11 5 14"
+  expect tab.count(css(".endless")) == 1 and percent_of(tab, ".vessel:nth-child(5) .water") == 25
+}
