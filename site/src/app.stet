@@ -1,3 +1,4 @@
+import widgets/toasts
 import ./state
 import ./views/budget { Budget, Deployments }
 import ./views/editor { Editor }
@@ -31,5 +32,6 @@ view Page() {
       </div>
     </main>
     <Editor/>
+    <toasts.ToastList/>
   </div>
 }

@@ -59,10 +59,8 @@ test "a nudge goes on from a number that has only been typed" {
 test "an entry that isn't a limit is turned down" {
   tab = open_tab("/")
   enter(tab, "Connection limit", each("", "0", "-5", "2.5", "lots", "1000000"))
-  expect tab.is_visible("Use a whole number from 1 to 999999.")
+  expect tab.is_visible("“Connection limit” stays at 400. Use a whole number from 1 to 999999.")
   expect tab.value("Connection limit") == "400" and sizes(tab) == "11 10 11 5 14"
-  tab.click("Increase Connection limit")
-  expect not tab.is_visible("Use a whole number from 1 to 999999.")
 }
 
 test "if the minimums don't fit, there's a shortfall and no allocation" {

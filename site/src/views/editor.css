@@ -12,7 +12,6 @@
 .numbers { padding-top: 0.75rem; border-top: 1px solid var(--line) }
 .name { height: 3rem; border: 2px solid var(--ink); font-size: 1.3rem; font-weight: 800 }
 .effect { padding: 0.4rem 0.7rem; border-radius: 0.6rem; background: #fff1c7; font-weight: 700 }
-[role="alert"] { color: var(--short); font-weight: 700 }
 
 footer { display: grid; grid-template-columns: 1fr 2fr; gap: 1rem; padding-block: 1rem }
 button.remove { border-color: var(--short); color: var(--short) }

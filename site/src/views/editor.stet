@@ -2,6 +2,7 @@
 // the controls last, so they stay under the thumb while the sentences above them change length.
 import unicode
 import widgets/dialog
+import widgets/toasts
 import ../service { Name, Service, max_count, max_name_length }
 import ../share { Share }
 import ../state
@@ -64,17 +65,14 @@ pub view Editor() {
 }
 
 view NameField(service: Service) {
-  var problem: Text? = none
-
   fn rename(text: Str) {
-    @problem = none
     name = Name.of(unicode.trim(text)) else {
-      @problem = "A name needs 1 to {max_name_length} characters."
+      toasts.show("A name needs 1 to {max_name_length} characters.", kind: :error)
       return
     }
 
     if state.current.owner_of(name) is some(owner) and owner != service.id {
-      @problem = "Another service is already called {name}."
+      toasts.show("Another service is already called {name}.", kind: :error)
     } else {
       state.adjust(service.id, :name(name))
     }
@@ -88,7 +86,6 @@ view NameField(service: Service) {
     value="{service.name}"
     on.change={rename(value)}
   />
-  if @problem is some(problem) { <p role="alert">{problem}</p> }
 }
 
 view Numbers(service: Service) {

@@ -22,7 +22,7 @@ test "a service can't like less than it needs" {
   enter(tab, "Needs at least", "6")
   expect tab.value("Would like") == "6" and tab.is_disabled("Decrease Would like")
   enter(tab, "Would like", "3")
-  expect tab.is_visible("Use a whole number from 6 to 9999.")
+  expect tab.is_visible("“Would like” stays at 6. Use a whole number from 6 to 9999.")
   tab.click("Increase Would like")
   tab.click("Decrease Needs at least")
   tab.click("Done")
@@ -35,6 +35,14 @@ test "an entry counts though Enter was never pressed" {
   tab.type("Would like", "2")
   if each(true, false) { tab.click("Done") } else { tab.press("escape") }
   expect sizes(tab) == "11 10 11 2 14"
+}
+
+test "a refusal still shows if the entry was left by closing the sheet" {
+  tab = open_tab("/")
+  tab.click("Adjust Mailer")
+  tab.type("Instances", "0")
+  tab.click("Done")
+  expect tab.is_visible("“Instances” stays at 4. Use a whole number from 1 to 9999.")
 }
 
 test "a shortfall that's caused in the sheet shows there" {
