@@ -45,6 +45,8 @@ button.large {
 button.large:where(:not(.primary)) { background: #fff; color: var(--ink) }
 button.large.primary { border-color: var(--deep); background: var(--deep) }
 
+.confirm-buttons button { min-height: 3rem }
+
 /* Toasts go at the top, clear of the controls. */
 .toasts { --toasts-inset: 4rem 1rem auto auto }
 .toast { border: 2px solid var(--ink); font-size: 1rem; font-weight: 700 }

@@ -1,3 +1,5 @@
+import icons { Icon }
+import widgets/dialog
 import widgets/toasts
 import ./state
 import ./views/budget { Budget, Deployments }
@@ -11,7 +13,20 @@ import ./views/vessels { Vessels }
 view Page() {
   <div class="page light">
     <header>
-      <h1>"Waterline"</h1>
+      <h1><Icon name={icons.waves}/>"Waterline"</h1>
+      <div class="history">
+        <button class="large" disabled={not state.can_undo} on.click={state.undo_change()}>
+          <Icon name={icons.undo_2}/>"Undo"
+        </button>
+        <button
+          class="large"
+          aria-label="Redo"
+          disabled={not state.can_redo}
+          on.click={state.redo_change()}
+        >
+          <Icon name={icons.redo_2}/>
+        </button>
+      </div>
       <p>"Fair database pool sizes, with room to redeploy."</p>
     </header>
     <main>
@@ -32,6 +47,7 @@ view Page() {
       </div>
     </main>
     <Editor/>
+    <dialog.ConfirmDialog/>
     <toasts.ToastList/>
   </div>
 }

@@ -1,10 +1,24 @@
 // The plan that's on the page, and the only functions that change it.
+import storage
+import extra/undo { History }
 import ./allocation { Allocation }
 import ./filling { allocate }
-import ./plan { Setting, sample }
+import ./plan { Plan, Setting, sample }
 import ./service { Limit }
 
-pub var current = sample
+// A drag or a run of taps on the limit or one service is one step to undo, until this long a pause.
+const burst_gap = 2s
+
+type Subject = limit | service(id: Int)
+
+var history = History<Plan>.new()
+var last_touch: (Subject, Moment)? = none
+
+live saved = storage.slot("plan", sample, on.outside_change: forget_history())
+
+pub live current = @saved.value
+pub live can_undo = @history.can_undo()
+pub live can_redo = @history.can_redo()
 pub live outcome = allocate(@current.services, @current.limit)
 
 // This is none if the minimums don't fit, so no view can show an allocation then.
@@ -16,10 +30,54 @@ pub live allocated = if @outcome is :shared(shares) {
 
 pub live shares = @allocated?.shares else []
 
-pub fn set_limit(limit: Limit) { @current.limit = limit }
+pub fn set_limit(limit: Limit) { save(Plan { ..@current, limit }, subject: :limit) }
 
-pub fn adjust(id: Int, setting: Setting) { @current.adjust(id, setting) }
+pub fn adjust(id: Int, setting: Setting) {
+  var next = copy @current
+  next.adjust(id, setting)
+  save(next, subject: :service(id))
+}
 
-pub fn add_service() -> Int { @current.add() }
+pub fn add_service() -> Int {
+  var next = copy @current
+  id = next.add()
+  save(next)
+  id
+}
 
-pub fn remove_service(id: Int) { @current.remove(id) }
+pub fn remove_service(id: Int) {
+  var next = copy @current
+  next.remove(id)
+  save(next)
+}
+
+pub fn start_from(next: Plan) { save(next) }
+
+pub fn undo_change() {
+  var earlier = copy @current
+  if @history.undo(edit earlier) { @saved.set(earlier) }
+  @last_touch = none
+}
+
+pub fn redo_change() {
+  var later = copy @current
+  if @history.redo(edit later) { @saved.set(later) }
+  @last_touch = none
+}
+
+fn save(next: Plan, subject: Subject? = none) {
+  if next == @current { return }
+
+  now = Clock.now()
+  is_same_burst =
+    @last_touch is some((touched, at)) and subject == some(touched) and now - at < burst_gap
+  if not is_same_burst { @history.record(@current) }
+  @last_touch = subject.map(it => (it, now))
+  @saved.set(next)
+}
+
+// Once another tab has changed the plan, Undo here would erase its work.
+fn forget_history() {
+  @history.clear()
+  @last_touch = none
+}

@@ -36,6 +36,14 @@ action close() {
 fn remove(service: Service) {
   @open_id = none
   state.remove_service(service.id)
+  toasts.show("Removed {service.name}. Undo brings it back.")
+}
+
+// Another tab can remove the service that's open, and its id may later go to a new one.
+task close_when_removed {
+  run while @open_id is some(id) and state.current.find(id) is none
+
+  @open_id = none
 }
 
 pub view Editor() {

@@ -1,4 +1,7 @@
 .pools { display: grid; grid-template-columns: minmax(0, 1fr); gap: 0.75rem }
+.heading { display: flex; align-items: center; justify-content: space-between; margin-block: -0.5rem }
+.heading button { min-height: 2.75rem; font-weight: 700 }
+
 .pool { padding: 0.9rem 1rem; border: 2px solid var(--ink); border-radius: 1rem }
 header { display: flex; align-items: start; justify-content: space-between; gap: 0.5rem }
 header button { flex: none }

@@ -1,6 +1,8 @@
 // The results: a card for each service, with its pool size and the reason for it.
 import icons { Icon }
+import widgets/dialog
 import ../allocation { Allocation }
+import ../plan { Plan, sample }
 import ../service { Service }
 import ../share { Share }
 import ../state
@@ -8,9 +10,24 @@ import ../water { limit_for_one_more }
 import ../wording
 import ./editor
 
+action clear() {
+  skip if running
+
+  if await dialog.confirm("Remove every service?", accept: "Remove all", is_destructive: true) {
+    state.start_from(Plan { limit: state.current.limit, services: [] })
+  }
+}
+
 pub view Pools() {
   <section class="pools">
-    <h2>"Pool sizes"</h2>
+    <div class="heading">
+      <h2>"Pool sizes"</h2>
+      if state.current.services.is_empty() {
+        <button class="link" on.click={state.start_from(sample)}>"Load the sample"</button>
+      } else {
+        <button class="link" on.click={clear()}>"Clear all"</button>
+      }
+    </div>
     for service in state.current.services { <Pool service={service}/> }
     if state.current.services.is_empty() {
       <p>"No services yet. Add each one that connects to this database."</p>

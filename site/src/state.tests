@@ -1,0 +1,81 @@
+import test_tabs { css, open_tab, wait }
+import ./page_helpers { enter, sizes }
+
+with test_tabs
+
+test "the plan is still there after a reload" {
+  tab = open_tab("/")
+  enter(tab, "Connection limit", "640")
+  tab.click("Adjust Mailer")
+  tab.click("Increase Would like")
+  tab.reload()
+  expect sizes(tab) == "19 16 18 6 20"
+}
+
+test "a damaged save gives way to the sample" {
+  tab = open_tab("/")
+  enter(tab, "Connection limit", "640")
+  tab.store(:local, "plan", (tab.stored(:local, "plan") else "").replace("640", "-1"))
+  tab.reload()
+  expect tab.value("Connection limit") == "400"
+}
+
+test "a run of taps is one step to undo, and a pause starts another" {
+  tab = open_tab("/")
+  expect tab.is_disabled("Undo") and tab.is_disabled("Redo")
+  for _ in 0..3 { tab.click("Increase Connection limit") }
+  wait(3s)
+  tab.click("Increase Connection limit")
+  tab.click("Undo")
+  expect tab.value("Connection limit") == "403"
+  tab.click("Undo")
+  expect tab.value("Connection limit") == "400" and tab.is_disabled("Undo")
+  tab.click("Redo")
+  tab.click("Increase Connection limit")
+  expect tab.is_disabled("Redo")
+  tab.click("Undo")
+  expect tab.value("Connection limit") == "403"
+}
+
+test "Undo brings a removed service back as it last was" {
+  tab = open_tab("/")
+  tab.click("Adjust Mailer")
+  tab.click("Decrease Would like")
+  tab.click("Remove")
+  expect sizes(tab) == "11 11 11 14"
+  tab.click("Undo")
+  expect sizes(tab) == "11 10 11 4 14"
+}
+
+test "clearing asks first, and keeps the limit" {
+  tab = open_tab("/")
+  enter(tab, "Connection limit", "640")
+  tab.click("Clear all")
+  tab.click("Cancel")
+  expect sizes(tab) == "20 16 18 5 22"
+  tab.click("Clear all")
+  tab.click("Remove all")
+  expect sizes(tab) == "" and tab.value("Connection limit") == "640"
+  tab.click("Load the sample")
+  expect sizes(tab) == "11 10 11 5 14"
+}
+
+test "two tabs share the plan, and one can't undo the other's work" {
+  (first, second) = (open_tab("/"), open_tab("/"))
+  enter(first, "Connection limit", "700")
+  first.click("Adjust Mailer")
+  second.click("Adjust Mailer")
+  second.click("Remove")
+  expect sizes(first) == "20 16 18 22" and first.is_disabled("Undo")
+
+  // The new service takes Mailer's id, which mustn't reopen the first tab's sheet.
+  second.click("Add a service")
+  expect sizes(first) == "20 16 18 22 10" and first.count(css(".editor")) == 0
+}
+
+test "the page still answers when nothing can be saved" {
+  tab = open_tab("/")
+  tab.set_storage_full(true)
+  enter(tab, "Connection limit", "640")
+  expect sizes(tab) == "20 16 18 5 22"
+}
