@@ -8,7 +8,7 @@ with test_tabs
 test "the sample opens with each pool size and the reason for it" {
   tab = open_tab("/")
   expect tab.texts(css(".pool h3")) == ["Checkout", "Storefront", "Search", "Mailer", "Reports"]
-  expect tab.texts(css(".asked"))[0] == "8 instances · needs 4 · likes 20"
+  expect tab.texts(css(".asked"))[0] == "8 instances · needs 4 · would like 20"
   expect sizes(tab) == "11 10 11 5 14"
   expect tab.texts(css(".total")) == [88, 120, 33, 20, 14].map(n => "{n} connections in all")
   expect tab.texts(css(".verdict")) == [
@@ -126,4 +126,16 @@ test "the budget adds up to the limit, and each deployment stays within it" {
 
 test "the tie-breaking rule is explained" {
   expect open_tab("/").is_visible("Ties go to the fewest instances")
+}
+
+test "moving a service changes no share, and no sentence" {
+  tab = open_tab("/")
+  reasons = tab.texts(css(".reason"))
+  tab.press_in("Move Checkout", "space")
+  for key in ["down", "down", "down", "space"] { tab.press(key) }
+  expect tab.texts(css(".pool h3")) == ["Storefront", "Search", "Mailer", "Checkout", "Reports"]
+  expect sizes(tab) == "10 11 5 11 14"
+  expect tab.texts(css(".reason")) == [1, 2, 3, 0, 4].map(was => reasons[was])
+  tab.click("Undo")
+  expect sizes(tab) == "11 10 11 5 14"
 }

@@ -1,5 +1,6 @@
 // The plan that's on the page, and the only functions that change it.
 import storage
+import extra/sortable { Move }
 import extra/undo { History }
 import ./allocation { Allocation }
 import ./filling { allocate }
@@ -49,6 +50,12 @@ pub fn remove_service(id: Int) {
   var next = copy @current
   next.remove(id)
   save(next)
+}
+
+pub fn move_service(move: Move<Int>) {
+  var services = copy @current.services
+  move.apply(edit services, service => service.id)
+  save(Plan { ..@current, services })
 }
 
 pub fn start_from(next: Plan) { save(next) }

@@ -26,7 +26,7 @@ test "a service can't like less than it needs" {
   tab.click("Increase Would like")
   tab.click("Decrease Needs at least")
   tab.click("Done")
-  expect tab.texts(css(".asked"))[3] == "4 instances · needs 5 · likes 7"
+  expect tab.texts(css(".asked"))[3] == "4 instances · needs 5 · would like 7"
 }
 
 test "an entry counts though Enter was never pressed" {

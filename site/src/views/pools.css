@@ -2,8 +2,15 @@
 .heading { display: flex; align-items: center; justify-content: space-between; margin-block: -0.5rem }
 .heading button { min-height: 2.75rem; font-weight: 700 }
 
-.pool { padding: 0.9rem 1rem; border: 2px solid var(--ink); border-radius: 1rem }
-header { display: flex; align-items: start; justify-content: space-between; gap: 0.5rem }
+/* A sortable row has no box of its own here, and its handle sits in the corner of the card. */
+.pools :global(.sortable) { gap: 0.75rem }
+.pools :global(.sortable-row) { position: relative; display: block; padding: 0; border: 0; border-radius: 1rem }
+.pools :global(.sortable-handle) { position: absolute; top: 0.8rem; left: 0.2rem; width: 2.75rem; height: 2.75rem; margin: 0; color: var(--ink) }
+
+.pool { padding: 0.6rem 1rem 0.9rem; border: 2px solid var(--ink); border-radius: 1rem; color: var(--ink) }
+header { display: flex; align-items: center; justify-content: space-between; gap: 0.5rem; padding-left: 1.9rem }
+h3 { font-size: 1.35rem }
+.asked { font-size: 1rem }
 header button { flex: none }
 button.add { border-style: dashed }
 

@@ -1,5 +1,6 @@
 // The results: a card for each service, with its pool size and the reason for it.
 import icons { Icon }
+import extra/sortable { Sortable }
 import widgets/dialog
 import ../allocation { Allocation }
 import ../plan { Plan, sample }
@@ -28,7 +29,16 @@ pub view Pools() {
         <button class="link" on.click={clear()}>"Clear all"</button>
       }
     </div>
-    for service in state.current.services { <Pool service={service}/> }
+    <Sortable
+      items={state.current.services}
+      id={service => service.id}
+      name={service => "{service.name}"}
+      label="Services"
+      by_handle_only
+      on.move={state.move_service(value)}
+    >
+      view row(service) { <Pool service={service}/> }
+    </Sortable>
     if state.current.services.is_empty() {
       <p>"No services yet. Add each one that connects to this database."</p>
     }
@@ -41,17 +51,15 @@ pub view Pools() {
 view Pool(service: Service) {
   <article class="pool">
     <header>
-      <div>
-        <h3>{service.name}</h3>
-        <small class="asked">
-          "{wording.instances(service.instances)} · needs {service.minimum.with_commas()} · "
-          "likes {service.wanted.with_commas()}"
-        </small>
-      </div>
+      <h3>{service.name}</h3>
       <button class="large" aria-label="Adjust {service.name}" on.click={editor.open(service.id)}>
         "Adjust"
       </button>
     </header>
+    <small class="asked">
+      "{wording.instances(service.instances)} · needs {service.minimum.with_commas()} · "
+      "would like {service.wanted.with_commas()}"
+    </small>
     <Result id={service.id}/>
   </article>
 }
