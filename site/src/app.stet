@@ -7,6 +7,7 @@ import ./views/editor { Editor }
 import ./views/limit { LimitControl }
 import ./views/pools { Pools }
 import ./views/rules { Rules }
+import ./views/sending { LinkOffer, Sending }
 import ./views/shortfall { Shortfall }
 import ./views/vessels { Vessels }
 
@@ -43,10 +44,12 @@ view Page() {
         if state.allocated is some(allocation) and not allocation.shares.is_empty() {
           <Deployments shares={allocation.shares} limit={state.current.limit}/>
         }
+        if not state.current.services.is_empty() { <Sending/> }
         <Rules/>
       </div>
     </main>
     <Editor/>
+    <LinkOffer/>
     <dialog.ConfirmDialog/>
     <toasts.ToastList/>
   </div>

@@ -1,0 +1,42 @@
+// What the administrator sends to the teams: the result in words, or a link to the whole plan.
+import codec
+import json
+import ./allocation { Allocation }
+import ./filling { allocate }
+import ./plan { Plan }
+import ./share { Share, at_minimum, in_use, reserve }
+import ./wording
+
+pub const link_prefix = "plan="
+
+// The plan goes in a link's fragment, which a browser never sends to a server.
+pub fn link_fragment(plan: Plan) -> Text { link_prefix + codec.base64_url(json.encode(plan)) }
+
+pub fn read_fragment(fragment: Str) -> Plan? {
+  bytes = try codec.from_base64(try fragment.strip_prefix(link_prefix))
+  json.try_decode<Plan>(try bytes.utf8())
+}
+
+pub fn summary(plan: Plan) -> Text {
+  match allocate(plan.services, plan.limit) {
+    :shared(shares) => allocation_summary(Allocation(shares, plan.limit), plan.limit)
+    :short(missing) => "No pool sizes are safe: the limit is {wording.connections(missing)} short. "
+      + wording.shortfall(at_minimum(plan.services), plan.limit)
+  }
+}
+
+fn allocation_summary(allocation: Allocation, limit: Int) -> Text {
+  shares = allocation.shares
+  var text = "Of the database's {wording.connections(limit)}: {in_use(shares).with_commas()} in "
+    + "pools, {reserve(shares).with_commas()} for a deploy, {allocation.spare.with_commas()} spare."
+  for share in shares {
+    text.add("\n\n{headline(share)}\n{wording.explanation(allocation, share)}")
+  }
+
+  text + "\n\nPlease deploy one service at a time."
+}
+
+fn headline(share: Share) -> Text {
+  "{share.service.name}: {share.per_instance} per instance, "
+    + "on {wording.instances(share.service.instances)}."
+}

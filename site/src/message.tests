@@ -1,0 +1,29 @@
+import ./helpers { Sketch, services_of, sketched }
+import ./plan { sample }
+import ./service { Limit }
+
+test "a summary has the budget, and each pool size with its reason" {
+  expect summary(Plan { limit: 30, services: services_of([(1, 10, 10), (3, 1, 3)]) }) == """
+    Of the database's 30 connections: 19 in pools, 10 for a deploy, 1 spare.
+
+    A: 10 per instance, on 1 instance.
+    Only its own request caps it: it has the 10 that it would like.
+
+    B: 3 per instance, on 3 instances.
+    Only its own request caps it: it has the 3 that it would like.
+
+    Please deploy one service at a time.
+    """
+}
+
+test "a summary of a shortfall offers no pool sizes" {
+  expect summary(Plan { ..sample, limit: 100 })
+    == "No pool sizes are safe: the limit is 12 connections short. The minimums take 80 "
+      + "connections, and deploying Checkout takes 32 more. That's 112, and the limit is 100."
+}
+
+test "a plan reads back from its link" (limit: Limit, sketches: List<Sketch>) {
+  var plan = Plan { limit, services: sketched(sketches) }
+  plan.adjust(0, :name(`Café "#1" & 100% 🛒`))
+  expect read_fragment(link_fragment(plan)) == some(plan)
+}

@@ -1,0 +1,49 @@
+import test_tabs { open_tab }
+import ../page_helpers { enter, sizes }
+
+with test_tabs
+
+fn roomy_link() -> Text { "/#{message.link_fragment(Plan { ..sample, limit: 640 })}" }
+
+test "the summary that's copied is of the plan as it stands" {
+  tab = open_tab("/")
+  enter(tab, "Connection limit", "640")
+  tab.click("Copy summary")
+  expect tab.is_visible("Copied the summary.")
+  expect (tab.copied() else "").contains("Checkout: 20 per instance, on 8 instances.")
+}
+
+test "a link opens the same plan in another browser, and only once" {
+  sender = open_tab("/")
+  enter(sender, "Connection limit", "640")
+  sender.click("Copy link")
+  link = sender.copied() else ""
+  expect link.starts_with("http") and link.ends_with(roomy_link())
+
+  reader = open_tab(roomy_link(), browser: "phone")
+  expect sizes(reader) == "20 16 18 5 22"
+  reader.click("Decrease Connection limit")
+  reader.reload()
+  expect sizes(reader) == "20 16 18 5 21" and not reader.is_visible("Open the linked plan?")
+}
+
+test "a link asks before it replaces someone's own plan" {
+  tab = open_tab("/")
+  enter(tab, "Connection limit", "200")
+  tab.visit(roomy_link())
+  expect tab.is_visible("Open the linked plan?")
+  tab.click("Keep mine")
+  expect tab.value("Connection limit") == "200"
+
+  other = open_tab(roomy_link())
+  other.click("Open it")
+  expect other.value("Connection limit") == "640"
+  other.click("Undo")
+  expect other.value("Connection limit") == "200"
+}
+
+test "a link that was cut short says so" {
+  tab = open_tab(roomy_link()[..100])
+  expect tab.is_visible("That link is damaged, so this isn't the plan that was sent.")
+  expect tab.value("Connection limit") == "400"
+}
