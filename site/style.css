@@ -15,7 +15,10 @@
   --met: #075c36;
   --short: #a30f1c;
   --reserve: repeating-linear-gradient(135deg, #ffc53d 0 6px, #a86400 6px 8px);
-  --thumb: 3.25rem;
+  --thumb: clamp(2.75rem, 14vw, 3.25rem);
+
+  /* This keeps whatever has the focus from hiding behind the limit's control. */
+  scroll-padding-bottom: 10rem;
 }
 
 body {
@@ -47,8 +50,9 @@ button.large.primary { border-color: var(--deep); background: var(--deep) }
 
 .confirm-buttons button { min-height: 3rem }
 
-/* Toasts go at the top, clear of the controls. */
-.toasts { --toasts-inset: 4rem 1rem auto auto }
-.toast { border: 2px solid var(--ink); font-size: 1rem; font-weight: 700 }
+/* Toasts go at the top, clear of the controls. A new one goes below, so that no other moves. */
+.toasts { --toasts-inset: 4rem 1rem auto auto; width: min(100vw - 2rem, 26rem) }
+.toasts:popover-open { display: flex; flex-direction: column-reverse }
+.toast { width: 100%; border: 2px solid var(--ink); font-size: 1rem; font-weight: 700 }
 
 :root:has(:modal) { overflow: hidden }

@@ -1,15 +1,31 @@
 /* The padding at the bottom keeps the end of the page clear of the limit's control. */
 .page { max-width: 40rem; margin-inline: auto; padding: 0.75rem 1rem 11rem; color: var(--ink) }
 
-header { display: grid; grid-template-columns: 1fr auto; align-items: center; gap: 0.2rem; margin-bottom: 1rem }
+header {
+  display: grid;
+  grid-template-columns: 1fr auto;
+  align-items: center;
+  gap: 0.2rem;
+  margin-bottom: 1rem;
+}
+
 header p { grid-column: 1 / -1; color: var(--soft-ink); font-size: 0.95rem }
 h1 { display: flex; align-items: center; gap: 0.4rem; color: var(--deep); font-size: 1.7rem }
 .history { display: flex; gap: 0.4rem }
 .history button { min-height: 2.75rem; padding-inline: 0.7rem }
 
-main, .overview, .details { display: grid; grid-template-columns: minmax(0, 1fr); align-items: start }
+main, .overview, .details {
+  display: grid;
+  grid-template-columns: minmax(0, 1fr);
+  align-items: start;
+}
+
 main, .overview { gap: 1.25rem }
 .details { gap: 2.5rem }
+
+@media (max-width: 22rem) {
+  h1 { font-size: 1.35rem }
+}
 
 @media (min-width: 60rem) {
   .page { max-width: 78rem; padding: 1.5rem 2rem 4rem }

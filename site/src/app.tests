@@ -1,4 +1,4 @@
-import test_tabs { BrowserTab, css, open_tab }
+import test_tabs { BrowserTab, css, open_tab, wait }
 import ./page_helpers { enter, percent_of, sizes }
 
 with test_tabs
@@ -15,7 +15,7 @@ test "the sample opens with each pool size and the reason for it" {
     "Won the tie-break",
     "Capped by the limit",
     "Won the tie-break",
-    "Need met",
+    "Has all it asked for",
     "Held at its minimum",
   ]
   expect tab.texts(css(".reason"))[1..3] == [
@@ -30,7 +30,7 @@ test "the sample opens with each pool size and the reason for it" {
     "Gets 12 at a limit of 422",
     "Gets 15 at a limit of 525",
   ]
-  expect tab.texts(css(".marks small")) == ["Minimums fit at 112", "All needs met at 640"]
+  expect tab.texts(css(".marks small")) == ["Minimums fit at 112", "Everyone is full at 640"]
 }
 
 test "the limit can be typed, nudged and slid" {
@@ -138,4 +138,48 @@ test "moving a service changes no share, and no sentence" {
   expect tab.texts(css(".reason")) == [1, 2, 3, 0, 4].map(was => reasons[was])
   tab.click("Undo")
   expect sizes(tab) == "11 10 11 5 14"
+}
+
+test "the page fits a phone, even with the longest name and the largest numbers" {
+  tab = open_tab("/")
+  tab.resize(each(320, 390), 700)
+  enter(tab, "Connection limit", "999999")
+  tab.click("Adjust Checkout")
+  enter(tab, "Name", "W".repeat(40))
+  enter(tab, "Would like", "9999")
+  expect not tab.overflows_horizontally(css(".editor"))
+  tab.click("Done")
+  expect not tab.overflows_horizontally(css("html"))
+}
+
+test "a button stays under the thumb while the result above it changes" {
+  tab = open_tab("/")
+  tab.resize(375, each(560, 800))
+  enter(tab, "Connection limit", "130")
+  tab.click("Adjust Checkout")
+  tab.click("Increase Instances")
+  wait(1s)
+  place = tab.bounding_box("Increase Instances")
+  for _ in 0..2 {
+    tab.click("Increase Instances")
+    expect tab.bounding_box("Increase Instances") == place
+  }
+
+  expect tab.count(css(".editor .no-size")) == 1
+}
+
+test "a notice can be dismissed though the press itself brings up another" {
+  tab = open_tab("/")
+  tab.click("Copy summary")
+  tab.type("Connection limit", "lots")
+  expect tab.is_visible("Copied the summary.")
+  _ = tab.bounding_box("Dismiss")  // This moves the test to a browser that has a layout.
+  tab.click("Dismiss")
+  wait(1s)
+  expect not tab.is_visible("Copied the summary.")
+}
+
+test "random use never breaks the page" {
+  set_time_limit(120s)
+  open_tab("/").run_random_steps(150)
 }

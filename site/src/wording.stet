@@ -17,7 +17,7 @@ pub fn names_of(shares: [Share]) -> Text {
 }
 
 pub table verdict(cap: Cap) -> Text {
-  :met                            => "Need met"
+  :met                            => "Has all it asked for"
   :at_minimum(_)                  => "Held at its minimum"
   :ahead(_)                       => "Won the tie-break"
   :next_in_line(_) or :waiting(_) => "Capped by the limit"

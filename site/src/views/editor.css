@@ -1,7 +1,8 @@
+/* A Sheet sets its own size and place, which only `!important` overrides. */
 .editor {
-  width: min(100%, 30rem);
+  width: min(100%, 30rem) !important;
   max-height: 96dvh;
-  margin-inline: auto;
+  margin-inline: auto !important;
   padding: 1rem 1rem 0;
   border-radius: 1.25rem 1.25rem 0 0;
   background: #fff;
@@ -23,6 +24,10 @@ button.remove { border-color: var(--short); color: var(--short) }
 
 /* On a wide screen, the vessels stay in sight beside the sheet. */
 @media (min-width: 60rem) {
-  .editor { margin-inline: calc(50% + 1rem) auto; width: min(50% - 2.5rem, 36.5rem) }
+  .editor {
+    margin-inline: calc(50% + 1rem) auto !important;
+    width: min(50% - 2.5rem, 36.5rem) !important;
+  }
+
   .editor::backdrop { background: #071a3333; backdrop-filter: none }
 }

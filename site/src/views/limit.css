@@ -18,7 +18,7 @@ input {
   margin: 0;
   appearance: none;
   cursor: pointer;
-  touch-action: none;
+  touch-action: pan-y;
   background: linear-gradient(
       to right,
       var(--short) var(--minimums),

@@ -33,7 +33,7 @@ pub view LimitControl() {
     />
     <p class="marks">
       <small>"Minimums fit at " <b>{@for_minimums.with_commas()}</b></small>
-      <small>"All needs met at " <b>{@for_everything.with_commas()}</b></small>
+      <small>"Everyone is full at " <b>{@for_everything.with_commas()}</b></small>
     </p>
   </section>
 }

@@ -1,14 +1,51 @@
 .pools { display: grid; grid-template-columns: minmax(0, 1fr); gap: 0.75rem }
-.heading { display: flex; align-items: center; justify-content: space-between; margin-block: -0.5rem }
+
+.heading {
+  display: flex;
+  align-items: center;
+  justify-content: space-between;
+  margin-block: -0.5rem;
+}
+
 .heading button { min-height: 2.75rem; font-weight: 700 }
 
 /* A sortable row has no box of its own here, and its handle sits in the corner of the card. */
 .pools :global(.sortable) { gap: 0.75rem }
-.pools :global(.sortable-row) { position: relative; display: block; padding: 0; border: 0; border-radius: 1rem }
-.pools :global(.sortable-handle) { position: absolute; top: 0.8rem; left: 0.2rem; width: 2.75rem; height: 2.75rem; margin: 0; color: var(--ink) }
 
-.pool { padding: 0.6rem 1rem 0.9rem; border: 2px solid var(--ink); border-radius: 1rem; color: var(--ink) }
-header { display: flex; align-items: center; justify-content: space-between; gap: 0.5rem; padding-left: 1.9rem }
+.pools :global(.sortable-row) {
+  position: relative;
+  display: block;
+  padding: 0;
+  border: 0;
+  border-radius: 1rem;
+}
+
+.pools :global(.sortable-handle) {
+  position: absolute;
+  top: 0.8rem;
+  left: 0.2rem;
+  width: 2.75rem;
+  height: 2.75rem;
+  margin: 0;
+  padding: calc(1.375rem - 9px) calc(1.375rem - 6px);
+  color: var(--ink);
+}
+
+.pool {
+  padding: 0.6rem 1rem 0.9rem;
+  border: 2px solid var(--ink);
+  border-radius: 1rem;
+  color: var(--ink);
+}
+
+header {
+  display: flex;
+  align-items: center;
+  justify-content: space-between;
+  gap: 0.5rem;
+  padding-left: 1.9rem;
+}
+
 h3 { font-size: 1.35rem }
 .asked { font-size: 1rem }
 header button { flex: none }
@@ -40,6 +77,7 @@ button.add { border-style: dashed }
 }
 
 .size strong { font-size: 3.75rem; font-weight: 800; letter-spacing: -0.03em; line-height: 1 }
+.size.long strong { font-size: 2.6rem }
 .facts { display: grid; line-height: 1.4 }
 .verdict { color: var(--tone); font-size: 1.1rem; font-weight: 800 }
 .reason { grid-column: 1 / -1; font-size: 1.05rem; line-height: 1.35 }

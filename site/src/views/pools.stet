@@ -76,7 +76,9 @@ pub view Result(id: Int) {
 
 view PoolSize(allocation: Allocation, share: Share) {
   <div class="result" class.met={not share.is_hungry()}>
-    <p class="size"><strong>{share.per_instance}</strong> " per instance"</p>
+    <p class="size" class.long={share.per_instance > 999}>
+      <strong>{share.per_instance}</strong> " per instance"
+    </p>
     <div class="facts">
       <b class="verdict">{wording.verdict(allocation.cap(share))}</b>
       <span class="total">"{wording.connections(share.total())} in all"</span>

@@ -6,5 +6,13 @@ button, input { flex: none; height: var(--thumb); padding: 0; border: 2px solid 
 button { width: var(--thumb); background: var(--ink); color: #fff }
 button:active { background: var(--water) }
 button :global(svg) { width: 1.5rem; height: 1.5rem; stroke-width: 3 }
-input { width: 4.75rem; color: var(--ink); font-size: 1.55rem; font-weight: 800; text-align: center }
+
+input {
+  width: 4.75rem;
+  color: var(--ink);
+  font-size: 1.55rem;
+  font-weight: 800;
+  text-align: center;
+}
+
 input.long { font-size: 1.05rem }

@@ -1,10 +1,26 @@
 .vessels { --stage: var(--vessel-height, 9.5rem); display: grid; gap: 0.5rem }
-figcaption b { display: flex; align-items: center; gap: 0.5rem; font-size: 1.1rem; font-weight: 800 }
+
+figcaption b {
+  display: flex;
+  align-items: center;
+  gap: 0.5rem;
+  font-size: 1.1rem;
+  font-weight: 800;
+}
+
 .level::before { content: ""; width: 1.6rem; border-top: 3px dashed var(--ink) }
 .full { color: var(--met) }
 
 .scroller { overflow-x: auto }
-.rack { position: relative; display: flex; gap: 0.3rem; min-width: min-content; padding-top: 4px }
+
+.rack {
+  position: relative;
+  display: flex;
+  align-items: start;
+  gap: 0.3rem;
+  min-width: min-content;
+  padding-top: 4px;
+}
 
 /* This is the pipe that joins the vessels. */
 .rack::before {
@@ -16,12 +32,33 @@ figcaption b { display: flex; align-items: center; gap: 0.5rem; font-size: 1.1re
   background: var(--deep);
 }
 
-.vessel { display: block; padding: 0; flex: 1 0 3.9rem; width: 3.9rem; color: var(--deep); line-height: 1.2; text-align: center }
+.vessel {
+  display: block;
+  padding: 0;
+  flex: 1 0 3.9rem;
+  width: 3.9rem;
+  color: var(--deep);
+  line-height: 1.2;
+  text-align: center;
+}
+
 .vessel.met { color: var(--met) }
 .vessel > span { display: block }
 
-.stage { position: relative; height: var(--stage); margin: 0 0.15rem 1rem; print-color-adjust: exact }
-.stage::after { content: ""; position: absolute; inset: 100% calc(50% - 5px) -7px; background: var(--deep) }
+.stage {
+  position: relative;
+  height: var(--stage);
+  margin: 0 0.15rem 1rem;
+  print-color-adjust: exact;
+}
+
+.stage::after {
+  content: "";
+  position: absolute;
+  inset: 100% calc(50% - 5px) -7px;
+  background: var(--deep);
+}
+
 .stage > span { position: absolute; inset: auto 0 0; border-radius: 0 0 0.5rem 0.5rem }
 
 .glass { z-index: 1; border: 3px solid var(--ink); border-top: 0; background: #1f86f01a }
@@ -40,7 +77,14 @@ figcaption b { display: flex; align-items: center; gap: 0.5rem; font-size: 1.1re
   background: radial-gradient(9px 4px at 50% 100%, #5cb8ff 88%, transparent) 0 0 / 16px 4px;
 }
 
-.gauge { position: absolute; inset: 4px 0 auto; z-index: 2; height: var(--stage); pointer-events: none }
+.gauge {
+  position: absolute;
+  inset: 4px 0 auto;
+  z-index: 2;
+  height: var(--stage);
+  pointer-events: none;
+}
+
 .waterline { position: absolute; inset: auto 0 0; border-top: 2px dashed var(--ink) }
 
 .figure { font-size: 0.85rem; font-weight: 700 }
