@@ -110,6 +110,7 @@ test "the budget adds up to the limit, and each deployment stays within it" {
     == ["Storefront", "Checkout", "Search", "Mailer", "Reports"]
   expect tab.texts(css(".deployments span"))
     == [395, 363, 308, 295, 289].map(n => "peaks at {n} of 400")
+  expect percent_of(tab, ".deployments li:nth-child(2) .running") == 69
   expect percent_of(tab, ".deployments li:nth-child(2) .doubled") == 22
   expect tab.has_text(
     css(".deployments p"),
@@ -122,6 +123,19 @@ test "the budget adds up to the limit, and each deployment stays within it" {
   expect tab.has_text(css(".deployments p"), "for Checkout, so the plan holds back 32 connections")
   enter(tab, "Connection limit", "111")
   expect tab.count(css(".bar")) == 0
+}
+
+test "only a service that has all it asked for is drawn as full" {
+  tab = open_tab("/")
+  expect tab.texts(css(".vessel.met .name")) == ["Mailer"]
+  expect tab.texts(css(".result.met .size strong")) == ["5"]
+}
+
+test "the slider's track changes color at 112 and at 640, out of 768" {
+  tab = open_tab("/")
+  expect tab.attribute("Slide the connection limit", "max") == some("768")
+  expect tab.attribute("Slide the connection limit", "style")
+    == some("--minimums: 14%; --everything: 83%;")
 }
 
 test "the tie-breaking rule is explained" {
