@@ -7,7 +7,7 @@ import ./filling { allocate }
 import ./plan { Plan, Setting, sample }
 import ./service { Limit }
 
-// A drag or a run of taps on the limit or one service is one step to undo, until this long a pause.
+// Changes to the limit, or to one service, are undone together if they come within this gap.
 const burst_gap = 2s
 
 type Subject = limit | service(id: Int)
