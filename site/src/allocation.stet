@@ -1,5 +1,13 @@
 // Works out why the shares came out as they did, so that each can be defended.
+import ./filling { allocate }
+import ./promises {
+  cannot_rise, has_no_complaint, is_next_in_line, is_next_step, is_true_of, leaves_spare,
+  raise_needs, total_if_raised,
+}
+import ./service { Limit, Service, max_services }
 import ./share { Share, in_use, peak, reserve }
+
+part proofs/allocation
 
 // The raise that would have come next, and didn't fit. `running` is what the larger pools would
 // use, and `held_back` is how much the reserve would have to grow.
@@ -13,20 +21,46 @@ pub type Cap = met | at_minimum(Turn) | ahead(Turn) | next_in_line(Turn) | waiti
 
 pub fn Turn.cost(self) -> Int { @running + @held_back }
 
-pub fn Allocation.new(shares: [Share], limit: Int) -> Allocation {
+pub fn Allocation.new(shares: [Share], limit: Limit) -> Allocation {
+  require shares.size <= max_services
+  claim never panics
+
   Allocation { shares, spare: limit - peak(shares), next: next_turn(shares) }
 }
 
 // The smallest share goes first, and then the one with the fewest instances.
 fn place_in_line(share: Share) -> (Int, Int) { (share.per_instance, share.service.instances) }
 
+fn is_at(share: Share, place: (Int, Int)) -> Bool {
+  share.is_hungry() and place_in_line(share) == place
+}
+
+fn raised_if_at(share: Share, place: (Int, Int)) -> Share {
+  if is_at(share, place) { Share { ..share, per_instance: share.per_instance + 1 } } else { share }
+}
+
 fn next_turn(shares: [Share]) -> Turn? {
-  hungry = shares.filter(share => share.is_hungry())
-  front = try hungry.map(place_in_line).min()
-  takers = hungry.filter(share => place_in_line(share) == front)
-  raised = shares.map(share => {
-    if takers.has(share) { Share { ..share, per_instance: share.per_instance + 1 } } else { share }
-  })
+  require shares.size <= max_services
+  claim never panics
+  claim (result is none) == (every share in shares { share.per_instance >= share.service.wanted })
+  claim if result is some(turn) { is_next_step(shares, turn) }
+  claim if result is some(turn) {
+    every taker in turn.takers {
+      raise_needs(shares, taker, peak(shares) + turn.running + turn.held_back)
+    }
+  }
+
+  front = try shares.filter(share => share.is_hungry()).map(place_in_line).min()
+  takers = shares.filter(share => is_at(share, front))
+  raised = shares.map(share => raised_if_at(share, front))
+
+  prove any share in shares { is_at(share, front) }
+  prove every share in shares { not share.is_hungry() or not place_in_line(share) < front }
+  proof front_is_next(shares, front)
+  proof raising_adds_instances(shares, front)
+  prove every taker in takers { raise_needs(shares, taker, peak(raised)) } by {
+    raising_is_exact(shares, front, taker)
+  }
 
   Turn {
     level: front.0,
@@ -45,4 +79,43 @@ pub fn Allocation.cap(self, share: Share) -> Cap {
   if turn.takers.has(share) { return :next_in_line(turn) }
   if share.per_instance == turn.level { return :waiting(turn) }
   if share.per_instance == share.service.minimum { :at_minimum(turn) } else { :ahead(turn) }
+}
+
+// Every fact that a share's sentence is built from is true, and every figure is exact.
+pub proof fn every_reason_is_true(services: [Service], limit: Limit, shares: List<Share>) {
+  require services.size <= max_services and allocate(services, limit) == :shared(shares)
+
+  spec allocation = Allocation(shares, limit)
+
+  claim allocation.shares == shares
+  claim allocation.spare >= 0 and leaves_spare(shares, limit, allocation.spare)
+  claim every share in shares { is_true_of(allocation.cap(share), share, allocation) }
+
+  // A step costs just what it would add to the costliest deployment.
+  claim if allocation.next is some(turn) {
+    is_next_step(shares, turn)
+      and turn.cost() == turn.running + turn.held_back
+      and every taker in turn.takers {
+        raise_needs(shares, taker, limit - allocation.spare + turn.cost())
+      }
+  }
+
+  // There's a waterline unless everyone is full, and only a minimum is more than one above it.
+  claim allocation.waterline() == allocation.next?.level
+  claim (allocation.next is none)
+    == (every share in shares { share.per_instance == share.service.wanted })
+  claim if allocation.waterline() is some(level) {
+    every share in shares {
+      share.per_instance <= level + 1 or share.per_instance == share.service.minimum
+    }
+  }
+
+  if allocation.next is some(turn) {
+    first = turn.takers[0]
+    prove shares.has(first) and cannot_rise(shares, first, limit)
+    prove turn.running + turn.held_back > allocation.spare >= 0
+    prove every share in shares { is_true_of(allocation.cap(share), share, allocation) } by {
+      cap_is_true(allocation, turn, share)
+    }
+  }
 }

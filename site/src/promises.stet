@@ -1,5 +1,6 @@
 // What the page promises, in terms that don't depend on how the shares are worked out. None of this
-// is built. The claims in filling.stet say that `allocate` keeps each promise.
+// is built. The claims in filling.stet and allocation.stet say that the code keeps each promise.
+import ./allocation { Allocation, Cap, Turn }
 import ./service { Service }
 import ./share { Share }
 
@@ -40,4 +41,66 @@ pub spec fn cannot_rise(shares: [Share], asking: Share, limit: Int) -> Bool {
   any deploying in shares {
     shares.sum(share => total_if_raised(share, asking)) + total_if_raised(deploying, asking) > limit
   }
+}
+
+// The costliest deployment leaves just `spare` connections unused.
+pub spec fn leaves_spare(shares: [Share], limit: Int, spare: Int) -> Bool {
+  if shares.is_empty() { return spare == limit }
+  (every deploying in shares { open_during(shares, deploying) + spare <= limit })
+    and (any deploying in shares { open_during(shares, deploying) + spare == limit })
+}
+
+// `share` wants more, and nobody else who does has less, or as much on fewer instances.
+pub spec fn is_next_in_line(shares: [Share], share: Share) -> Bool {
+  share.per_instance < share.service.wanted and every other in shares {
+    other.per_instance >= other.service.wanted
+      or other.per_instance > share.per_instance
+      or (other.per_instance == share.per_instance
+        and other.service.instances >= share.service.instances)
+  }
+}
+
+// If `asking` were raised in its turn, the costliest deployment would take just `needed`.
+pub spec fn raise_needs(shares: [Share], asking: Share, needed: Int) -> Bool {
+  running = shares.sum(share => total_if_raised(share, asking))
+  (every deploying in shares { running + total_if_raised(deploying, asking) <= needed })
+    and (any deploying in shares { running + total_if_raised(deploying, asking) == needed })
+}
+
+// `turn` names just those who are next in line. They stand at its waterline, and to run, they would
+// take one more connection for each of their instances.
+pub spec fn is_next_step(shares: [Share], turn: Turn) -> Bool {
+  turn.takers == shares.filter(share => is_next_in_line(shares, share))
+    and not turn.takers.is_empty()
+    and (every taker in turn.takers { taker.per_instance == turn.level })
+    and turn.running == turn.takers.sum(taker => taker.service.instances)
+    and turn.held_back >= 0
+}
+
+// What the sentence for each cap asserts.
+pub spec fn is_true_of(cap: Cap, share: Share, allocation: Allocation) -> Bool {
+  (size, service) = (share.per_instance, share.service)
+  match cap {
+    :met => size == service.wanted
+    :at_minimum(turn) =>
+      stops(turn, share, allocation) and size == service.minimum and size > turn.level
+    :ahead(turn) => stops(turn, share, allocation)
+      and size == turn.level + 1
+      and size > service.minimum
+      and every taker in turn.takers { service.instances < taker.service.instances }
+    :next_in_line(turn) => stops(turn, share, allocation)
+      and size == turn.level
+      and turn.takers.has(share)
+      and every taker in turn.takers { service.instances == taker.service.instances }
+    :waiting(turn) => stops(turn, share, allocation)
+      and size == turn.level
+      and every taker in turn.takers { service.instances > taker.service.instances }
+  }
+}
+
+// `share` wants more, and `turn` is the next step, which costs more than is spare.
+pub spec fn stops(turn: Turn, share: Share, allocation: Allocation) -> Bool {
+  share.per_instance < share.service.wanted
+    and allocation.next == some(turn)
+    and turn.running + turn.held_back > allocation.spare >= 0
 }

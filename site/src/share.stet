@@ -9,7 +9,12 @@ pub fn Share.total(self) -> Int { @service.instances * @per_instance }
 pub fn Share.is_hungry(self) -> Bool { @per_instance < @service.wanted }
 
 // The connections that are open while nobody is deploying.
-pub fn in_use(shares: [Share]) -> Int { shares.sum(share => share.total()) }
+pub fn in_use(shares: [Share]) -> Int {
+  require shares.size <= max_services
+  claim never panics
+
+  shares.sum(share => share.total())
+}
 
 // A service runs double while it deploys, so the largest one decides how much to hold back.
 pub fn reserve(shares: [Share]) -> Int {
