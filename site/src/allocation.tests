@@ -34,7 +34,7 @@ test "a share rises at just the limit that's promised" (sketches: List<Sketch>, 
   :shared(shares) = allocate(services, Int(room) + 1) else return
   for index, share in shares {
     if not share.is_hungry() { continue }
-    promised = limit_for_one_more(services, share)
+    promised = limit_for_one_more(services, share) else panic("a small plan has room to grow")
     expect size_at(services, promised - 1, index) == some(Int(share.per_instance))
     expect size_at(services, promised, index) == some(share.per_instance + 1)
   }

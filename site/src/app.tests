@@ -1,5 +1,7 @@
 import test_tabs { BrowserTab, css, open_tab, wait }
-import ./page_helpers { enter, percent_of, sizes }
+import ./helpers { services_of }
+import ./page_helpers { enter, open_plan, percent_of, sizes }
+import ./plan { Plan }
 
 with test_tabs
 
@@ -76,6 +78,22 @@ test "if the minimums don't fit, there's a shortfall and no allocation" {
   expect sizes(tab) == "4 2 2 1 14"
   tab.click("Decrease Connection limit")
   expect tab.is_visible("Short by 1 connection")
+}
+
+// Each connection per instance takes 19,998 here, so 50 take 999,900, and 51 would take 1,019,898.
+test "nobody is promised a limit that's too high to enter" {
+  tab = open_plan(Plan { limit: 999_999, services: services_of([(9_999, 1, 9_999)]) })
+  expect tab.texts(css(".outlook")) == ["Stays at 50 even at the highest limit, 999,999"]
+  expect tab.texts(css(".marks small"))
+    == ["Minimums fit at 19,998", "Everyone is full above 999,999"]
+  enter(tab, "Connection limit", "999899")
+  expect tab.texts(css(".outlook")) == ["Gets 50 at a limit of 999,900"]
+}
+
+test "the highest limit itself can be promised" {
+  tab = open_plan(Plan { limit: 999_998, services: services_of([(9_999, 50, 50), (1, 1, 99)]) })
+  expect tab.texts(css(".outlook")) == ["Gets 99 at a limit of 999,999"]
+  expect tab.texts(css(".marks small"))[1] == "Everyone is full at 999,999"
 }
 
 // Gives the percentage in the style of one part of each vessel, to the nearest whole number.

@@ -2,7 +2,7 @@
 import ./promises { cannot_rise, has_no_complaint, least_during, open_during }
 import ./service { Limit, Service, max_services }
 import ./share { Share, at_minimum, peak }
-import ./water { fill_to, highest_fit }
+import ./water { fill_to, highest_fit, limit_for_one_more }
 
 pub type Outcome = short(missing: Int) | shared(List<Share>)
 
@@ -80,5 +80,36 @@ pub proof fn a_higher_limit_takes_from_nobody(services: [Service], lower: Limit,
 
   if peak(at_minimum(services)) <= lower {
     water.nothing_higher_fits(services, highest_fit(services, lower), higher)
+  }
+}
+
+// "Gets 12 at a limit of 430" is exact: that limit gives the service 12, and no lower one gives it
+// more than it has. If no limit is named, there's none that would.
+pub proof fn the_promised_limit_is_exact(
+  services: [Service],
+  limit: Limit,
+  shares: List<Share>,
+  at: Int,
+  tried: Limit,
+) {
+  require services.size <= max_services and allocate(services, limit) == :shared(shares)
+  require 0 <= at < shares.size and shares[at].per_instance < shares[at].service.wanted
+
+  spec size = shares[at].per_instance
+  spec promised = limit_for_one_more(services, shares[at])
+
+  claim if promised == some(tried) {
+    tried > limit
+      and allocate(services, tried) is :shared(after)
+      and after[at].per_instance == size + 1
+  }
+
+  claim if allocate(services, tried) is :shared(after) and after[at].per_instance > size {
+    promised is some(enough) and enough <= tried
+  }
+
+  water.grows_when_its_tick_fits(services, shares[at], limit)
+  if peak(at_minimum(services)) <= tried {
+    water.grows_when_its_tick_fits(services, shares[at], tried)
   }
 }

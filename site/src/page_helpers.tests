@@ -1,4 +1,8 @@
-import test_tabs { BrowserTab, css }
+import test_tabs { BrowserTab, css, open_tab }
+import ./message { link_fragment }
+import ./plan { Plan }
+
+pub fn open_plan(plan: Plan) -> BrowserTab { open_tab("/#{link_fragment(plan)}") }
 
 // Types into a field and presses Enter.
 pub fn enter(tab: BrowserTab, label: Str, text: Str) {

@@ -41,11 +41,20 @@ pub fn highest_fit(services: [Service], limit: Limit) -> Height {
   fitting
 }
 
-// The lowest limit at which a hungry share would get one more connection for each instance.
-pub fn limit_for_one_more(services: [Service], share: Share) -> Int {
+// The tick that takes a hungry share up by one.
+fn next_tick(share: Share) -> Height {
   require share.is_hungry()
 
-  peak(fill_to(services, share.per_instance * max_count + share.service.instances))
+  share.per_instance * max_count + share.service.instances
+}
+
+// The lowest limit at which a hungry share would get one more connection for each instance. It's
+// none if that's more than the page accepts.
+pub fn limit_for_one_more(services: [Service], share: Share) -> Limit? {
+  require services.size <= max_services and share.is_hungry()
+  claim never panics
+
+  Limit.of(peak(fill_to(services, next_tick(share))))
 }
 
 // The rest of this file is lemmas, for the claims in filling.stet.
@@ -90,6 +99,41 @@ pub proof fn nobody_can_rise(services: [Service], height: Height, limit: Limit, 
     service => total_if_raised(share_at(service, height), asking),
   )
   prove in_use(next) <= now.sum(share => total_if_raised(share, asking))
+}
+
+// A share has grown just when the limit has room for its next tick.
+pub proof fn grows_when_its_tick_fits(services: [Service], share: Share, limit: Limit) {
+  require services.size <= max_services and fits(services, 0, limit)
+  require services.has(share.service)
+  require share.service.minimum <= share.per_instance and share.is_hungry()
+
+  spec size = share_at(share.service, highest_fit(services, limit)).per_instance
+  spec needed = peak(fill_to(services, next_tick(share)))
+  claim needed >= 1
+  claim (size > share.per_instance) == (limit >= needed)
+  claim if limit == needed { size == share.per_instance + 1 }
+
+  (height, tick) = (highest_fit(services, limit), next_tick(share))
+  if limit >= needed { nothing_higher_fits(services, tick, limit) }
+  if tick <= height { higher_takes_more(services, tick, height) }
+  if size > share.per_instance + 1 { a_rise_takes_more(services, tick, height, share.service) }
+}
+
+proof fn a_rise_takes_more(services: [Service], low: Height, high: Height, rising: Service) {
+  require services.size <= max_services and low <= high and services.has(rising)
+  require share_at(rising, low).per_instance < share_at(rising, high).per_instance
+  claim peak(fill_to(services, low)) < peak(fill_to(services, high))
+
+  at = services.find(rising) else return
+  higher_takes_more(services, low, high)
+  sum_without(services, at, service => share_at(service, low).total())
+  sum_without(services, at, service => share_at(service, high).total())
+  sum_le(
+    services.without(at),
+    service => share_at(service, low).total(),
+    service => share_at(service, high).total(),
+  )
+  prove in_use(fill_to(services, low)) < in_use(fill_to(services, high))
 }
 
 proof fn peak_ignores_order(shares: [Share], reordered: [Share]) {

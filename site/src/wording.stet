@@ -1,6 +1,8 @@
 // The sentences that explain a result.
 import ./allocation { Allocation, Cap, Turn }
+import ./service { Service, max_limit }
 import ./share { Share, costliest, in_use, peak, reserve }
+import ./water { limit_for_one_more }
 
 const most_names_listed = 3
 
@@ -55,6 +57,14 @@ fn price(turn: Turn, spare: Int) -> Text {
     0 => "{text}, and none are spare"
     1 => "{text}, and only 1 is spare"
     else => "{text}, and only {spare.with_commas()} are spare"
+  }
+}
+
+// Says what it would take for a hungry share to grow.
+pub fn outlook(services: [Service], share: Share) -> Text {
+  match limit_for_one_more(services, share) {
+    some(limit) => "Gets {share.per_instance + 1} at a limit of {limit.with_commas()}"
+    none => "Stays at {share.per_instance} even at the highest limit, {max_limit.with_commas()}"
   }
 }
 

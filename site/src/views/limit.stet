@@ -32,8 +32,16 @@ pub view LimitControl() {
       on.input={state.set_limit(value)}
     />
     <p class="marks">
-      <small>"Minimums fit at " <b>{@for_minimums.with_commas()}</b></small>
-      <small>"Everyone is full at " <b>{@for_everything.with_commas()}</b></small>
+      <Mark label="Minimums fit" needed={@for_minimums}/>
+      <Mark label="Everyone is full" needed={@for_everything}/>
     </p>
   </section>
+}
+
+// This names no limit that's too high for the page to accept.
+view Mark(label: Str, needed: Int) {
+  <small>
+    if needed > max_limit { "{label} above " } else { "{label} at " }
+    <b>{min(needed, max_limit).with_commas()}</b>
+  </small>
 }

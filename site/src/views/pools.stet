@@ -7,7 +7,6 @@ import ../plan { Plan, sample }
 import ../service { Service }
 import ../share { Share }
 import ../state
-import ../water { limit_for_one_more }
 import ../wording
 import ./editor
 
@@ -83,10 +82,7 @@ view PoolSize(allocation: Allocation, share: Share) {
       <b class="verdict">{wording.verdict(allocation.cap(share))}</b>
       <span class="total">"{wording.connections(share.total())} in all"</span>
       if share.is_hungry() {
-        limit = limit_for_one_more(state.current.services, share)
-        <span class="outlook">
-          "Gets {share.per_instance + 1} at a limit of {limit.with_commas()}"
-        </span>
+        <span class="outlook">{wording.outlook(state.current.services, share)}</span>
       }
     </div>
     <p class="reason">{wording.explanation(allocation, share)}</p>
