@@ -1,4 +1,6 @@
-import ./helpers { Sketch, services_of, sketched }
+import ./by_hand
+import ./helpers { Outline, Sketch, services_of, sketched }
+import ./plan { Plan }
 import ./service { max_count, max_limit }
 
 fn pool_sizes(services: [Service], limit: Limit) -> List<Int>? {
@@ -43,32 +45,14 @@ test "no services, and the largest numbers" {
   expect allocate(services_of([(max_count, max_count, max_count)]), 2) == :short(199_960_000)
 }
 
-fn survives_each_deployment(services: [Service], sizes: [Int], limit: Int) -> Bool {
-  totals = List.filled_by(sizes.size, i => sizes[i] * services[i].instances)
-  totals.all(doubled => totals.sum() + doubled <= limit)
-}
-
-// Follows the rule as the page words it, a turn at a time.
-fn by_hand(services: [Service], limit: Int) -> List<Int>? {
-  var sizes = services.map(service => Int(service.minimum))
-  if not survives_each_deployment(services, sizes, limit) { return none }
-
-  loop {
-    hungry = List.filled_by(sizes.size, i => i).filter(i => sizes[i] < services[i].wanted)
-    turn = hungry.map(i => (sizes[i], services[i].instances)).min() else return sizes
-    var raised = copy sizes
-    for i in hungry {
-      if (sizes[i], services[i].instances) == turn { raised[i] += 1 }
-    }
-
-    if not survives_each_deployment(services, raised, limit) { return sizes }
-    sizes = raised
-  }
-}
-
 test "agrees with handing out the connections a turn at a time" (sketches: List<Sketch>) {
   services = sketched(sketches)
   for limit in 1..300 by 7 {
-    expect pool_sizes(services, limit) == by_hand(services, limit)
+    expect pool_sizes(services, limit) == by_hand.pool_sizes(services, limit)
   }
+}
+
+test "agrees with taking turns on plans of every size" (outline: Outline) {
+  Plan { limit, services } = outline.plan()
+  expect pool_sizes(services, limit) == by_hand.pool_sizes(services, limit)
 }

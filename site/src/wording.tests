@@ -1,5 +1,7 @@
+import ./by_hand
 import ./filling { allocate }
-import ./helpers { services_of }
+import ./helpers { Outline, Sketch, least_limit, services_of, sketched }
+import ./plan { Plan }
 import ./service { Limit }
 import ./share { at_minimum }
 
@@ -30,6 +32,46 @@ test "tied services name each other" {
       + "so it gets no more until the others catch up.",
     "It ties with C, and raising them together takes 4 connections, and none are spare.",
     "It ties with B, and raising them together takes 4 connections, and none are spare.",
+  ]
+}
+
+fn expect_the_models_words(services: [Service], limit: Limit) {
+  :shared(shares) = allocate(services, limit) else return
+  allocation = Allocation(shares, limit)
+  sizes = shares.map(share => Int(share.per_instance))
+  for at, share in shares {
+    expected = by_hand.reason(services, sizes, limit, at)
+    expect verdict(allocation.cap(share)) == expected.verdict
+    expect explanation(allocation, share) == expected.sentence
+    if share.is_hungry() {
+      expect outlook(services, share) == by_hand.outlook(services, sizes, at)
+    }
+  }
+}
+
+test "every name and figure in a sentence is exact, on crowded plans" (
+  sketches: List<Sketch>,
+  room: u8,
+) {
+  services = sketched(sketches)
+  expect_the_models_words(services, max(least_limit(services) + room, 1))
+}
+
+test "every name and figure in a sentence is exact, on plans of every size" (outline: Outline) {
+  Plan { limit, services } = outline.plan()
+  expect_the_models_words(services, limit)
+}
+
+test "the sentences hold at the far end of the range" {
+  // 1,000 + 499,000 are in use, and 499,000 are held back.
+  expect explanations([(1, 1_000, 1_000), (499, 1, 9_999)], 999_997) == [
+    "Only its own request caps it: it has the 1,000 that it would like.",
+    "It's next in line, but one more per instance takes 998 connections "
+      + "(499 to run, 499 for a deploy), and only 997 are spare.",
+  ]
+  expect explanations([(9_999, 1, 9_999)], 999_899) == [
+    "It's next in line, but one more per instance takes 19,998 connections "
+      + "(9,999 to run, 9,999 for a deploy), and only 19,997 are spare.",
   ]
 }
 
