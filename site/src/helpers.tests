@@ -8,6 +8,11 @@ type Appetite = Int where 0 <= it <= 9
 
 pub data Sketch { instances: Few, minimum: Few, appetite: Appetite }
 
+// A save, or what's in a link, with two services that have one name.
+pub const two_apis = `{"limit":40,"services":[`
+  + `{"id":0,"name":"Api","instances":2,"minimum":1,"wanted":9},`
+  + `{"id":1,"name":"Api","instances":3,"minimum":1,"wanted":9}]}`
+
 // Makes services named "A" to "Z", and then "AA" and so on, from (instances, minimum, wanted).
 pub fn services_of(rows: [(Int, Int, Int)]) -> List<Service> {
   List.filled_by(rows.size, id => {

@@ -3,18 +3,22 @@ import codec
 import json
 import ./allocation { Allocation }
 import ./filling { allocate }
-import ./plan { Plan }
+import ./names { has_distinct_names }
+import ./plan { Plan, WrittenPlan }
 import ./share { Share, at_minimum, in_use, reserve }
 import ./wording
 
 pub const link_prefix = "plan="
 
 // The plan goes in a link's fragment, which a browser never sends to a server.
-pub fn link_fragment(plan: Plan) -> Text { link_prefix + codec.base64_url(json.encode(plan)) }
+pub fn link_fragment(plan: Plan) -> Text {
+  link_prefix + codec.base64_url(json.encode(plan.written()))
+}
 
 pub fn read_fragment(fragment: Str) -> Plan? {
   bytes = try codec.from_base64(try fragment.strip_prefix(link_prefix))
-  json.try_decode<Plan>(try bytes.utf8())
+  WrittenPlan { limit, services } = try json.try_decode<WrittenPlan>(try bytes.utf8())
+  if has_distinct_names(services) { Plan { limit, services } } else { none }
 }
 
 pub fn summary(plan: Plan) -> Text {

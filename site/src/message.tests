@@ -17,7 +17,7 @@ test "a summary has the budget, and each pool size with its reason" {
 }
 
 test "a summary of a shortfall offers no pool sizes" {
-  expect summary(Plan { ..sample, limit: 100 })
+  expect summary(Plan { ..sample(), limit: 100 })
     == "No pool sizes are safe: the limit is 12 connections short. The minimums take 80 "
       + "connections, and deploying Checkout takes 32 more. That's 112, and the limit is 100."
 }

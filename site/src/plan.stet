@@ -1,16 +1,23 @@
 // Everything that the administrator enters, and the ways in which she can change it.
 import json { Json }
-import unicode
+import ./names { as_read, has_distinct_names, named_apart }
 import ./service { Count, Limit, Name, Service }
 
-pub data Plan { limit: Limit, services: List<Service> } where has_distinct_ids(services)
+// This makes each function here prove that it keeps a Plan's `where`.
+must only panic explicitly
 
-pub Plan is Json
+pub data Plan { limit: Limit, services: List<Service> }
+  where has_distinct_ids(services) and has_distinct_names(services)
+
+// A plan as it's written in a save or a link. An old save may have two services with one name.
+pub data WrittenPlan { limit: Limit, services: List<Service> } where has_distinct_ids(services)
+
+pub WrittenPlan is Json
 
 pub type Setting = name(Name) | instances(Count) | minimum(Count) | wanted(Count)
 
 // Between them, these show each of the things that can cap a share.
-pub const sample = Plan {
+pub const written_sample = WrittenPlan {
   limit: 400,
   services: [
     Service { id: 0, name: "Checkout", instances: 8, minimum: 4, wanted: 20 },
@@ -21,16 +28,23 @@ pub const sample = Plan {
   ],
 }
 
+pub fn sample() -> Plan { written_sample.mended() }
+
 fn has_distinct_ids(services: [Service]) -> Bool {
   Set.of(services.map(service => service.id)).size == services.size
 }
 
+pub fn Plan.written(self) -> WrittenPlan { WrittenPlan { limit: @limit, services: @services } }
+
+// This renames a service whose name is taken, rather than lose someone's plan.
+pub fn WrittenPlan.mended(self) -> Plan { Plan { limit: @limit, services: named_apart(@services) } }
+
 pub fn Plan.find(self, id: Int) -> Service? { @services.first_where(service => service.id == id) }
 
-// Gives the id of the service that has this name, in any case.
+// Gives the id of the service that has this name, or one that reads the same.
 pub fn Plan.owner_of(self, name: Str) -> Int? {
-  wanted = unicode.name_key(name)
-  @services.first_where(service => unicode.name_key(service.name) == wanted)?.id
+  wanted = as_read(name)
+  @services.first_where(service => as_read(service.name) == wanted)?.id
 }
 
 // Adds a small service to the end of the list, and returns its id.
@@ -45,7 +59,10 @@ pub fn Plan.add(edit self) -> Int {
 
 pub fn Plan.remove(edit self, id: Int) { @services.retain(service => service.id != id) }
 
+// This does nothing if the service has gone, or the name is another's.
 pub fn Plan.adjust(edit self, id: Int, setting: Setting) {
+  if setting is :name(name) and @owner_of(name) is some(owner) and owner != id { return }
+
   at = @services.find_where(service => service.id == id) else return
   service = @services[at]
   @services[at] = match setting {

@@ -4,7 +4,7 @@ import extra/sortable { Move }
 import extra/undo { History }
 import ./allocation { Allocation }
 import ./filling { allocate }
-import ./plan { Plan, Setting, sample }
+import ./plan { Plan, Setting, written_sample }
 import ./service { Limit }
 
 // Changes to the limit, or to one service, are undone together if they come within this gap.
@@ -15,9 +15,9 @@ type Subject = limit | service(id: Int)
 var history = History<Plan>.new()
 var last_touch: (Subject, Moment)? = none
 
-live saved = storage.slot("plan", sample, on.outside_change: forget_history())
+live saved = storage.slot("plan", written_sample, on.outside_change: forget_history())
 
-pub live current = @saved.value
+pub live current = @saved.value.mended()
 pub live can_undo = @history.can_undo()
 pub live can_redo = @history.can_redo()
 pub live outcome = allocate(@current.services, @current.limit)
@@ -62,13 +62,13 @@ pub fn start_from(next: Plan) { save(next) }
 
 pub fn undo_change() {
   var earlier = copy @current
-  if @history.undo(edit earlier) { @saved.set(earlier) }
+  if @history.undo(edit earlier) { @saved.set(earlier.written()) }
   @last_touch = none
 }
 
 pub fn redo_change() {
   var later = copy @current
-  if @history.redo(edit later) { @saved.set(later) }
+  if @history.redo(edit later) { @saved.set(later.written()) }
   @last_touch = none
 }
 
@@ -80,7 +80,7 @@ fn save(next: Plan, subject: Subject? = none) {
     @last_touch is some((touched, at)) and subject == some(touched) and now - at < burst_gap
   if not is_same_burst { @history.record(@current) }
   @last_touch = subject.map(it => (it, now))
-  @saved.set(next)
+  @saved.set(next.written())
 }
 
 // Once another tab has changed the plan, Undo here would erase its work.

@@ -1,4 +1,5 @@
-import test_tabs { css, open_tab, wait }
+import test_tabs { css, open_blank_tab, open_tab, wait }
+import ./helpers { two_apis }
 import ./page_helpers { enter, sizes }
 
 with test_tabs
@@ -18,6 +19,14 @@ test "a damaged save gives way to the sample" {
   tab.store(:local, "plan", (tab.stored(:local, "plan") else "").replace("640", "-1"))
   tab.reload()
   expect tab.value("Connection limit") == "400"
+}
+
+test "an old save with two services of one name is kept, and the second gets a number" {
+  tab = open_blank_tab()
+  tab.store(:local, "plan", two_apis)
+  tab.visit("/")
+  expect tab.texts(css(".pool h3")) == ["Api", "Api 2"] and sizes(tab) == "5 5"
+  expect tab.value("Connection limit") == "40"
 }
 
 test "a run of taps is one step to undo, and a pause starts another" {

@@ -23,7 +23,7 @@ pub view Pools() {
     <div class="heading">
       <h2>"Pool sizes"</h2>
       if state.current.services.is_empty() {
-        <button class="link" on.click={state.start_from(sample)}>"Load the sample"</button>
+        <button class="link" on.click={state.start_from(sample())}>"Load the sample"</button>
       } else {
         <button class="link" on.click={clear()}>"Clear all"</button>
       }

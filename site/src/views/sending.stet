@@ -61,7 +61,7 @@ task watch_for_links {
 }
 
 fn offer(linked: Plan) {
-  has_own_work = state.current != sample and state.current != linked
+  has_own_work = state.current != sample() and state.current != linked
   if has_own_work { @offered = linked } else { accept(linked) }
 }
 

@@ -1,9 +1,11 @@
+import codec
 import test_tabs { open_tab }
+import ../helpers { two_apis }
 import ../page_helpers { enter, sizes }
 
 with test_tabs
 
-fn roomy_link() -> Text { "/#{message.link_fragment(Plan { ..sample, limit: 640 })}" }
+fn roomy_link() -> Text { "/#{message.link_fragment(Plan { ..sample(), limit: 640 })}" }
 
 test "the summary that's copied is of the plan as it stands" {
   tab = open_tab("/")
@@ -46,4 +48,13 @@ test "a link that was cut short says so" {
   tab = open_tab(roomy_link()[..100])
   expect tab.is_visible("That link is damaged, so this isn't the plan that was sent.")
   expect tab.value("Connection limit") == "400"
+}
+
+test "a link opens only if its services have different names" {
+  tab = open_tab("/#plan={codec.base64_url(two_apis.replace_first("Api", each("Api", " API")))}")
+  expect tab.is_visible("That link is damaged, so this isn't the plan that was sent.")
+  expect tab.value("Connection limit") == "400"
+
+  tab.visit("/#plan={codec.base64_url(two_apis.replace_first("Api", "Web"))}")
+  expect tab.value("Connection limit") == "40" and sizes(tab) == "5 5"
 }

@@ -1,0 +1,53 @@
+// The sentences tell services apart by name, so no two may have the same one.
+import unicode
+import ./service { Name, Service, max_name_length }
+
+// Case, extra spaces and invisible characters don't make a name different to whoever reads it.
+pub fn as_read(name: Str) -> Text {
+  var visible = ""
+  for char in name.chars {
+    if not unicode.is_default_ignorable(char) { visible.push_char(char) }
+  }
+
+  unicode.name_key(unicode.words(visible).join(" "))
+}
+
+pub fn has_distinct_names(services: [Service]) -> Bool {
+  claim result == services.all_distinct(service => as_read(service.name))
+
+  Set.of(services.map(service => as_read(service.name))).size == services.size
+}
+
+// A second "Api" becomes "Api 2", or "Api 3" if some service is already called that.
+pub fn named_apart(services: [Service]) -> List<Service> {
+  claim result.all_distinct(service => as_read(service.name))
+  claim result.size == services.size and every at in 0..services.size {
+    result[at] == Service { ..services[at], name: result[at].name }
+  }
+
+  claim if has_distinct_names(services) { result == services }
+
+  given = Set.of(services.map(service => as_read(service.name)))
+  if given.size == services.size { return services }
+
+  var kept = List<Service>(), taken = Set<Text>()
+  for service in services {
+    invariant every other in kept { taken.has(as_read(other.name)) }
+
+    var name = copy service.name, number = 1
+    while taken.has(as_read(name)) or (number > 1 and given.has(as_read(name))) {
+      number += 1
+      name = numbered(service.name, number)
+    }
+
+    _ = taken.add(as_read(name))
+    kept.push(Service { ..service, name })
+  }
+
+  kept
+}
+
+fn numbered(name: Str, number: Int) -> Name {
+  ending = " {number}"
+  name.first_chars(max_name_length - ending.size) + ending
+}
