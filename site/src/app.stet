@@ -30,7 +30,10 @@ view Page() {
       </div>
       <p>"Fair database pool sizes, with room to redeploy."</p>
     </header>
-    <main>
+    <main
+      on.mousedown={if limit.hold_entry() { event.prevent_default() }}
+      on.mouseup={limit.release_entry()}
+    >
       <div class="overview">
         <LimitControl/>
         if state.outcome is :short(missing) { <Shortfall missing={missing}/> }

@@ -200,6 +200,21 @@ test "a button stays under the thumb while the result above it changes" {
   expect tab.count(css(".editor .no-size")) == 1
 }
 
+test "a press lands, though it enters a limit that moves the results" {
+  tab = open_tab("/")
+  tab.resize(each(390, 1280), 800)
+  _ = tab.bounding_box("Undo")  // This moves the test to a browser that has a layout.
+  tab.type("Connection limit", "99")
+  if each(true, false) { tab.tap("Adjust Search") } else { tab.click("Adjust Search") }
+  expect tab.texts(css(".editor .no-size")) == ["No pool size: the limit is 13 connections short."]
+  tab.click("Done")
+
+  tab.type("Connection limit", "640")
+  tab.click("Copy summary")
+  expect (tab.copied() else "").starts_with("Of the database's 640 connections")
+  expect not tab.is_focused("Connection limit")
+}
+
 test "a notice can be dismissed though the press itself brings up another" {
   tab = open_tab("/")
   tab.click("Copy summary")

@@ -1,7 +1,24 @@
+import browser
 import ../service { max_limit }
 import ../share { at_minimum, at_wanted, peak }
 import ../state
 import ./stepper { Stepper }
+
+// A typed limit counts once its field loses the focus. That moves the results, which would take a
+// button out from under the press that did it. So such a press holds the entry until it's released.
+type Entry = settled | typed | held
+
+var entry = Entry.settled
+
+// Returns true if a press on the results has to leave the focus where it is.
+pub fn hold_entry() -> Bool {
+  if @entry == :typed { @entry = :held }
+  @entry == :held
+}
+
+pub fn release_entry() {
+  if @entry == :held and document.active_element?.as<HTMLElement>() is some(field) { field.blur() }
+}
 
 // The slider's track is colored by what each limit would mean: too few, shared out, or plenty.
 pub view LimitControl() {
@@ -12,7 +29,14 @@ pub view LimitControl() {
   // This leaves the limit out, or the track would stretch while it's being dragged.
   live track_end = (@for_everything * 6 / 5).clamp(100, max_limit)
 
-  <section class="limit" aria-label="The database">
+  <section
+    class="limit"
+    aria-label="The database"
+    on.input={@entry = :typed}
+    on.change={@entry = :settled}
+    on.focusout={@entry = :settled}
+    on.mousedown={event.stop_propagation()}
+  >
     <Stepper
       label="Connection limit"
       hint="For all services"
