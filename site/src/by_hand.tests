@@ -106,7 +106,7 @@ fn spare(services: [Service], sizes: [Int], limit: Int) -> Text {
   }
 }
 
-fn names(services: [Service], positions: [Int]) -> Text {
+pub fn names(services: [Service], positions: [Int]) -> Text {
   match positions.map(i => "{services[i].name}").sorted() {
     [] => ""
     [only] => only
@@ -114,4 +114,20 @@ fn names(services: [Service], positions: [Int]) -> Text {
     [first, second, third] => "{first}, {second} and {third}"
     [first, second, ..] => "{first}, {second} and {positions.size - 2} others"
   }
+}
+
+// Gives the positions of the services that cost the most to deploy.
+pub fn costliest(services: [Service], sizes: [Int]) -> List<Int> {
+  pools = totals(services, sizes)
+  List.filled_by(pools.size, i => Int(i)).filter(i => pools.all(pool => pool <= pools[i]))
+}
+
+pub fn shortfall(services: [Service], limit: Int) -> Text {
+  sizes = minimums(services)
+  pools = totals(services, sizes)
+  deployers = costliest(services, sizes)
+  "The minimums take {pools.sum().with_noun("connection")}, and deploying "
+    + "{if deployers.size > 1 { "any one of " } else { "" }}{names(services, deployers)} takes "
+    + "{pools[deployers[0]].with_commas()} more. That's {peak(services, sizes).with_commas()}, "
+    + "and the limit is {limit.with_commas()}."
 }

@@ -1,0 +1,149 @@
+// Reads back the screen and the summary, and holds them to the rules and to the model's answers.
+import test_tabs { BrowserTab, css }
+import ./by_hand
+import ./helpers { least_limit }
+import ./plan { Plan }
+import ./service { Service }
+
+pub fn audit_screen(tab: BrowserTab, plan: Plan) {
+  expect tab.texts(css(".pool h3")) == plan.services.map(service => as_shown(service.name))
+  expect tab.texts(css(".asked")) == plan.services.map(asked)
+  full = by_hand.peak(plan.services, plan.services.map(service => Int(service.wanted)))
+  expect tab.texts(css(".marks small"))
+    == ["Minimums fit {mark(least_limit(plan.services))}", "Everyone is full {mark(full)}"]
+
+  if least_limit(plan.services) > plan.limit {
+    audit_shortfall(tab, plan)
+    return
+  }
+
+  sizes = tab.texts(css(".pool .size strong")).map(number_in)
+  audit_sizes(sizes, plan)
+  audit_cards(tab, plan, sizes)
+  audit_totals(tab, plan, sizes)
+  expect tab.count(css(".shortfall, .no-size")) == 0
+}
+
+fn audit_sizes(sizes: [Int], plan: Plan) {
+  expect sizes.size == plan.services.size
+  expect by_hand.peak(plan.services, sizes) <= plan.limit
+  expect by_hand.pool_sizes(plan.services, plan.limit) == some(sizes)
+}
+
+fn audit_cards(tab: BrowserTab, plan: Plan, sizes: [Int]) {
+  Plan { limit, services } = plan
+  positions = List.filled_by(sizes.size, at => at)
+  reasons = positions.map(at => by_hand.reason(services, sizes, limit, at))
+  hungry = positions.filter(at => sizes[at] < services[at].wanted)
+  expect tab.texts(css(".pool .verdict")) == reasons.map(reason => reason.verdict)
+  expect tab.texts(css(".pool .reason")) == reasons.map(reason => as_shown(reason.sentence))
+  expect tab.texts(css(".pool .outlook")) == hungry.map(at => by_hand.outlook(services, sizes, at))
+  expect tab.texts(css(".pool .total"))
+    == by_hand.totals(services, sizes).map(pool => "{pool.with_noun("connection")} in all")
+  expect tab.texts(css(".vessel .figure"))
+    == positions.map(at => "{sizes[at]} ×{services[at].instances}")
+
+  // An open sheet says just what its service's card does.
+  if tab.count(css(".editor")) == 0 { return }
+  title = tab.name_of(css(".editor"))
+  open = services.find_where(service => title == as_shown("Adjusting {service.name}"))
+    else panic("{title}, which isn't in the plan")
+  expect tab.texts(css(".editor .result")) == [tab.texts(css(".pool .result"))[open]]
+}
+
+fn audit_totals(tab: BrowserTab, plan: Plan, sizes: [Int]) {
+  pools = by_hand.totals(plan.services, sizes)
+  peaks = List.filled_by(pools.size, at => {
+    (
+      as_shown(plan.services[at].name),
+      "peaks at {(pools.sum() + pools[at]).with_commas()} of {plan.limit.with_commas()}",
+    )
+  })
+
+  (deployers, shown) = (tab.texts(css(".deployments b")), tab.texts(css(".deployments span")))
+  expect List.filled_by(shown.size, at => (deployers[at], shown[at])).sorted() == peaks.sorted()
+  expect tab.texts(css(".budget li")) == budget(plan, sizes)
+}
+
+fn audit_shortfall(tab: BrowserTab, plan: Plan) {
+  needed = least_limit(plan.services)
+  missing = (needed - plan.limit).with_noun("connection")
+  var notice: List<Text> = [
+    "Short by {missing}",
+    as_shown(by_hand.shortfall(plan.services, plan.limit)),
+    "No pool sizes are safe. Raise the limit, run fewer instances or lower a minimum.",
+  ]
+  if needed <= by_hand.highest_limit { notice.push("Raise the limit to {needed.with_commas()}") }
+  expect tab.texts(css(".shortfall > *")) == notice
+
+  places = plan.services.size + tab.count(css(".editor"))
+  expect tab.texts(css(".no-size"))
+    == List.filled(places, "No pool size: the limit is {missing} short.")
+
+  // Every digit on the page is in a part that was read back above, or in a notice about an entry or
+  // a move. So there's no pool size anywhere, even in a view that's added later.
+  accounted_for =
+    ".pool h3, .asked, .marks small, .shortfall > *, .no-size, .toast, .pools [aria-live]"
+  expect digits_in(tab, "body") == digits_in(tab, accounted_for)
+  expect tab.count(css(".vessel, .bar")) == 0
+}
+
+// Copies the summary, so no dialog may be open.
+pub fn audit_summary(tab: BrowserTab, plan: Plan) {
+  Plan { limit, services } = plan
+  if services.is_empty() { return }
+
+  tab.click("Copy summary")
+  summary = tab.copied() else panic("nothing was copied")
+  missing = least_limit(services) - limit
+  if missing > 0 {
+    expect summary
+      == "No pool sizes are safe: the limit is {missing.with_noun("connection")} short. "
+        + by_hand.shortfall(services, limit)
+    return
+  }
+
+  sizes = summary.lines().filter_map(size_in_headline)
+  audit_sizes(sizes, plan)
+  entries = List.filled_by(sizes.size, at => {
+    "{services[at].name}: {sizes[at]} per instance, on {services[at].instances.with_noun("instance")}.\n"
+      + by_hand.reason(services, sizes, limit, at).sentence
+  })
+
+  expect summary
+    == "Of the database's {limit.with_noun("connection")}: {budget(plan, sizes).join(", ")}.\n\n"
+      + "{entries.join("\n\n")}\n\nPlease deploy one service at a time."
+}
+
+fn size_in_headline(line: Str) -> Int? {
+  (start, some(_)) = line.cut_last_text(" per instance, on ") else return none
+  number_in(try start.cut_last(' ').1)
+}
+
+fn budget(plan: Plan, sizes: [Int]) -> List<Text> {
+  pools = by_hand.totals(plan.services, sizes)
+  largest = pools.max() else return []
+  [
+    "{pools.sum().with_commas()} in pools",
+    "{largest.with_commas()} for a deploy",
+    "{(plan.limit - pools.sum() - largest).with_commas()} spare",
+  ]
+}
+
+fn asked(service: Service) -> Text {
+  "{service.instances.with_noun("instance")} · needs {service.minimum.with_commas()} · "
+    + "would like {service.wanted.with_commas()}"
+}
+
+fn mark(needed: Int) -> Text {
+  if needed <= by_hand.highest_limit { "at {needed.with_commas()}" } else { "above 999,999" }
+}
+
+// A browser shows each run of spaces as one.
+fn as_shown(text: Str) -> Text { text.words().list().join(" ") }
+
+fn number_in(text: Str) -> Int { text.to_int() else panic("{text} isn't a whole number") }
+
+fn digits_in(tab: BrowserTab, selector: Str) -> Text {
+  tab.texts(css(selector)).join("").bytes.filter(byte => byte.is_digit()).utf8_lossy()
+}
