@@ -1,10 +1,12 @@
 // Whatever the administrator does, the screen and the summary keep the rules after every step.
 import json
-import test_tabs { BrowserTab }
+import test_tabs { BrowserTab, css, open_tab, wait }
 import ./audit { audit_screen, audit_summary }
-import ./helpers { Outline, least_limit }
+import ./by_hand
+import ./helpers { Amount, Outline, amount_of, least_limit }
 import ./page_helpers { enter, open_plan }
 import ./plan { Plan, WrittenPlan, sample }
+import ./service { Service }
 
 with test_tabs
 
@@ -42,4 +44,94 @@ test "a plan of any size keeps the rules, down to the limit at which it falls sh
     audit_screen(tab, Plan { ..plan, limit })
     audit_summary(tab, Plan { ..plan, limit })
   }
+}
+
+// Random steps are audited against the plan that the page saved, which could itself be wrong. So
+// these steps are also taken on a plain list, which says what the plan should be.
+table Field | label: Str {
+  instances | "Instances"
+  minimum   | "Needs at least"
+  wanted    | "Would like"
+}
+
+// The limit is counted from what the minimums need, so that many steps start or end a shortfall.
+type Margin = Int where -3 <= it <= 600
+
+// Moves are left to the random steps, since they need Chromium, which is too slow for so many runs.
+type Step = limit(Margin) | set(place: u8, field: Field, amount: Amount) | add | remove(place: u8)
+
+data Act { step: Step, is_in_second_tab: Bool, is_undone: Bool }
+type Session = List<Act> where it.size <= 5
+
+// Takes a step on the page, and returns the plan that should come of it.
+fn take_step(tab: BrowserTab, plan: Plan, step: Step) -> Plan {
+  var services = copy plan.services
+  match step {
+    :limit(margin) => {
+      limit = (least_limit(services) + margin).clamp(1, by_hand.highest_limit)
+      enter(tab, "Connection limit", "{limit}")
+      return Plan { limit, services }
+    }
+    :add => {
+      tab.click("Add a service")
+      id = (services.map(service => service.id).max() else 0) + 1
+      services.push(Service { id, name: tab.value("Name"), instances: 2, minimum: 1, wanted: 10 })
+    }
+    _ if services.is_empty() => {}
+    :set(place, field, amount) => {
+      at = Int(place) % services.size
+      tab.click("Adjust {services[at].name}")
+      enter(tab, field.label, "{amount_of(amount)}")
+      services[at] = with_entry(services[at], field, amount_of(amount))
+      expect tab.texts(css(".effect")) == effect(plan, services, at)
+    }
+    :remove(place) => {
+      tab.click("Adjust {services.remove(Int(place) % services.size).name}")
+      tab.click("Remove")
+    }
+  }
+
+  Plan { ..plan, services }
+}
+
+fn with_entry(service: Service, field: Field, entry: Int) -> Service {
+  match field {
+    :instances => Service { ..service, instances: entry }
+    :minimum => Service { ..service, minimum: entry, wanted: max(entry, service.wanted) }
+    :wanted => if entry < service.minimum { service } else { Service { ..service, wanted: entry } }
+  }
+}
+
+// What the sheet should say, if anything, of the others when the service at `adjusted` has changed.
+fn effect(plan: Plan, services: [Service], adjusted: Int) -> List<Text> {
+  before = by_hand.pool_sizes(plan.services, plan.limit) else return []
+  after = by_hand.pool_sizes(services, plan.limit) else return []
+  var moves = List<Text>()
+  for at, service in services {
+    if at != adjusted and before[at] != after[at] {
+      moves.push("{service.name} {before[at]} → {after[at]}")
+    }
+  }
+
+  if moves.is_empty() { [] } else { ["This also moves {moves.join(", ")}."] }
+}
+
+test "two tabs show the plan that was meant, after any changes and undoing" (session: Session) {
+  set_time_limit(120s)
+  tabs = [open_tab("/"), open_tab("/")]
+  var plan = sample()
+  for act in session {
+    tab = tabs[Int(act.is_in_second_tab)]
+    changed = take_step(tab, plan, act.step)
+    audit_screen(tab, changed)
+    if tab.count(css(".editor")) > 0 { tab.click("Done") }
+    if act.is_undone and changed != plan { tab.click("Undo") } else { plan = changed }
+    audit_screen(tabs[Int(not act.is_in_second_tab)], plan)
+    expect tabs.all(it => it.value("Connection limit") == "{plan.limit}")
+    wait(3s)  // Undo would take back a quicker change along with this one.
+  }
+
+  tabs[0].reload()
+  audit_screen(tabs[0], plan)
+  audit_summary(tabs[1], plan)
 }

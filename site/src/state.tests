@@ -82,6 +82,15 @@ test "two tabs share the plan, and one can't undo the other's work" {
   expect sizes(first) == "20 16 18 22 10" and first.count(css(".editor")) == 0
 }
 
+test "a field that was typed in shows the limit that another tab has since set" {
+  (first, second) = (open_tab("/"), open_tab("/"))
+  enter(first, "Connection limit", "400")
+  enter(second, "Connection limit", "640")
+  expect first.value("Connection limit") == "640" and sizes(first) == "20 16 18 5 22"
+  enter(first, "Connection limit", "400")
+  expect first.value("Connection limit") == "400" and sizes(first) == "11 10 11 5 14"
+}
+
 test "the page still answers when nothing can be saved" {
   tab = open_tab("/")
   tab.set_storage_full(true)

@@ -4,10 +4,22 @@ import widgets/toasts
 // A whole number to nudge with a thumb, or to type. What's typed counts once the field is left, so
 // that the "4" on the way to "400" changes nothing.
 pub view Stepper(label: Str, hint: Str, number: Int, least: Int, most: Int, on.change: Int) {
+  var shown = "{number}"
+
+  // If the number changes meanwhile, as it can from another tab, that replaces what's been typed.
+  // Otherwise the field would show one number, and the results would be for another.
+  task follow_the_number {
+    restart on number
+
+    @shown = "{number}"
+  }
+
   fn enter(text: Str) {
     if text.trim().to_int() is some(typed) and least <= typed <= most {
+      @shown = "{typed}"
       on.change(typed)
     } else {
+      @shown = "{number}"
       toasts.show(
         "“{label}” stays at {number}. Use a whole number from {least} to {most}.",
         kind: :error,
@@ -32,7 +44,7 @@ pub view Stepper(label: Str, hint: Str, number: Int, least: Int, most: Int, on.c
       inputmode="numeric"
       autocomplete="off"
       class.long={number > 9_999}
-      value="{number}"
+      value={edit @shown}
       on.change={enter(value)}
     />
     <button
