@@ -54,5 +54,6 @@ button.large.primary { border-color: var(--deep); background: var(--deep) }
 .toasts { --toasts-inset: 4rem 1rem auto auto; width: min(100vw - 2rem, 26rem) }
 .toasts:popover-open { display: flex; flex-direction: column-reverse }
 .toast { width: 100%; border: 2px solid var(--ink); font-size: 1rem; font-weight: 700 }
+.toast button { flex: none; min-width: 2.75rem; min-height: 2.75rem }
 
 :root:has(:modal) { overflow: hidden }

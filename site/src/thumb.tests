@@ -1,0 +1,93 @@
+// Measures the controls as Chromium lays them out on a phone.
+import test_tabs { BrowserTab, css, open_blank_tab, wait }
+import ./message { link_fragment }
+import ./page_helpers { enter, sizes }
+import ./plan { Plan, sample }
+
+with test_tabs
+
+// This many pixels each way is WCAG's stricter size for a target.
+const thumb = 44.0
+
+// This goes by tag and role, so it covers a control that's added later.
+const controls = ":is(button, input, select, textarea, summary, a[href], [role=button])"
+
+fn open_phone(width: Int, height: Int) -> BrowserTab {
+  tab = open_blank_tab()
+  tab.add_touch_screen()
+  tab.resize(width, height)
+  tab.visit("/")
+  tab
+}
+
+// Describes each control in `part` that's too small, or lies over another.
+fn awkward_controls(tab: BrowserTab, part: Str) -> List<Text> {
+  wait(1s)
+  boxes = tab.bounding_boxes(css(":is({part}) {controls}"))
+  boxes
+    .filter(
+      box => min(box.width, box.height).round() < thumb or boxes.count(it => it.overlaps(box)) > 1
+    )
+    .map(box => "{box.width} by {box.height} at {box.x}, {box.y}")
+}
+
+test "every control is large enough for a thumb" {
+  (width, height) = each((320, 568), (390, 844), (844, 390))
+  tab = open_phone(width, height)
+  expect awkward_controls(tab, ".limit") == []
+  expect awkward_controls(tab, "header, .details, .vessels") == []
+
+  enter(tab, "Connection limit", "100")
+  expect awkward_controls(tab, ".shortfall") == []
+
+  tab.click("Adjust Checkout")
+  expect awkward_controls(tab, ".editor") == []
+  tab.click("Done")
+
+  tab.visit("/#{link_fragment(Plan { ..sample(), limit: 640 })}")
+  expect awkward_controls(tab, "dialog") == []
+  tab.click("Keep mine")
+
+  tab.click("Clear all")
+  expect awkward_controls(tab, "dialog") == []
+  tab.click("Remove all")
+  expect awkward_controls(tab, ".details") == []
+
+  enter(tab, "Connection limit", "lots")
+  expect awkward_controls(tab, ".toast") == []
+}
+
+// Whether every control in `part` is on the screen, in the lower half that a thumb can reach.
+fn is_within_reach(tab: BrowserTab, part: Str, width: Int, height: Int) -> Bool {
+  wait(1s)
+  tab.bounding_boxes(css("{part} {controls}")).all(box => {
+    box.x >= 0.0
+      and box.x + box.width <= F64(width)
+      and box.y >= F64(height) / 2.0
+      and box.y + box.height <= F64(height)
+  })
+}
+
+test "every number can be adjusted by touch, in the lower half of an upright phone" {
+  (width, height) = each((320, 568), (390, 844))
+  tab = open_phone(width, height)
+  expect is_within_reach(tab, ".limit", width, height)
+  tab.tap("Increase Connection limit")
+  expect tab.value("Connection limit") == "401"
+
+  slider = "Slide the connection limit"
+  track = tab.bounding_box(slider)
+  tab.finger_down(slider, track.width * 401.0 / 768.0, track.height / 2.0)
+  tab.finger_move(slider, track.width, track.height / 2.0)
+  tab.finger_up()
+  expect sizes(tab) == "20 16 18 5 22"
+
+  tab.tap("Adjust Mailer")
+  expect is_within_reach(tab, ".editor .controls", width, height)
+  for label in ["Instances", "Needs at least", "Would like"] { tab.tap("Increase {label}") }
+  tab.tap("Done")
+  expect tab.texts(css(".asked"))[3] == "5 instances · needs 2 · would like 6"
+
+  // The page has scrolled down to Mailer by now.
+  expect is_within_reach(tab, ".limit", width, height)
+}
