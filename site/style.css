@@ -49,11 +49,12 @@ button.large:where(:not(.primary)) { background: #fff; color: var(--ink) }
 button.large.primary { border-color: var(--deep); background: var(--deep) }
 
 .confirm-buttons button { min-height: 3rem }
+.confirm-buttons .danger { border-color: var(--short); background: var(--short); color: #fff }
 
 /* Toasts go at the top, clear of the controls. A new one goes below, so that no other moves. */
 .toasts { --toasts-inset: 4rem 1rem auto auto; width: min(100vw - 2rem, 26rem) }
 .toasts:popover-open { display: flex; flex-direction: column-reverse }
 .toast { width: 100%; border: 2px solid var(--ink); font-size: 1rem; font-weight: 700 }
-.toast button { flex: none; min-width: 2.75rem; min-height: 2.75rem }
+.toast button { flex: none; min-width: 2.75rem; min-height: 2.75rem; color: var(--ink) }
 
 :root:has(:modal) { overflow: hidden }

@@ -7,7 +7,7 @@
   margin-block: -0.5rem;
 }
 
-.heading button { min-height: 2.75rem; font-weight: 700 }
+.heading button { min-height: 2.75rem; color: var(--deep); font-weight: 700 }
 
 /* A sortable row has no box of its own here, and its handle sits in the corner of the card. */
 .pools :global(.sortable) { gap: 0.75rem }

@@ -1,0 +1,81 @@
+#!/usr/bin/env node
+// Checks that the built page can be read in sunlight, by the size and contrast of each text as
+// Chromium styles it. This is a script because a page test can't ask for a font's size or a color.
+import { withChromium } from "./sunlight/chromium.mjs";
+import { act, measureTexts } from "./sunlight/in_page.mjs";
+
+// This is WCAG's stricter ratio for small text. Here it's asked of large text too.
+const leastContrast = 7;
+const leastPixels = { number: 40, sentence: 16, other: 13 };
+
+const phones = [
+  { width: 320, scheme: "light" },
+  { width: 390, scheme: "light" },
+  { width: 390, scheme: "dark" },
+];
+
+const see = (find) => ({ find });
+const click = (find) => ({ find, click: true });
+const enter = (label, text) => ({ find: `input[aria-label="${label}"]`, enter: text });
+const limit = (text) => enter("Connection limit", text);
+const adjust = (name) => click(`[aria-label="Adjust ${name}"]`);
+
+// Each has a name, how many large numbers it shows, and the steps that lead to it from the sample.
+const screens = [
+  ["the sample", 5, []],
+  ["everyone full", 5, [limit("640"), see(".full")]],
+  ["a shortfall", 0, [limit("100"), see(".shortfall")]],
+  ["the sheet", 6, [adjust("Storefront"), enter("Instances", "4"), see(".effect")]],
+  ["9999", 6, [limit("999999"), adjust("Reports"), enter("Would like", "9999"), see(".size.long")]],
+  ["a refusal", 5, [limit("lots"), see(".toast")]],
+  ["a copy", 5, [click(".sending .primary"), see(".toast[data-kind=success]")]],
+  ["a removal", 4, [adjust("Mailer"), click(".remove"), see(".toast")]],
+  ["a question", 5, [click(".heading button"), see(".confirm-buttons")]],
+];
+
+function luminance(color) {
+  const [red, green, blue] = color
+    .map((byte) => byte / 255)
+    .map((part) => (part <= 0.04045 ? part / 12.92 : ((part + 0.055) / 1.055) ** 2.4));
+  return 0.2126 * red + 0.7152 * green + 0.0722 * blue;
+}
+
+function contrast(ink, paper) {
+  const ratio = (luminance(ink) + 0.05) / (luminance(paper) + 0.05);
+  return Math.max(ratio, 1 / ratio);
+}
+
+function* faultsOf({ kind, size, weight, ink, paper, isPlain, fits }) {
+  const ratio = contrast(ink, paper);
+  if (!isPlain) yield "is on a picture or under a filter, so its contrast can't be measured";
+  if (ratio < leastContrast) yield `has a contrast of ${ratio.toFixed(2)}`;
+  if (size < leastPixels[kind]) yield `is only ${size} pixels high`;
+  if (kind === "number" && weight < 700) yield "isn't bold";
+  if (kind !== "other" && !fits) yield "is cut off";
+}
+
+function* faultsOn(texts, numbers) {
+  for (const text of texts) {
+    for (const fault of faultsOf(text)) yield `"${text.words}" ${fault}`;
+  }
+
+  const count = (kind) => texts.filter((text) => text.kind === kind).length;
+  if (count("number") !== numbers || count("sentence") < numbers) {
+    yield `there are ${count("number")} large numbers and ${count("sentence")} sentences`;
+  }
+}
+
+await withChromium(process.env.SITE, async (open) => {
+  for (const phone of phones) {
+    for (const [name, numbers, steps] of screens) {
+      const page = await open(phone);
+      for (const step of [see(".pool"), ...steps]) await page.run(act, step);
+      for (const fault of faultsOn(await page.run(measureTexts, phone.width), numbers)) {
+        console.error(`${name}, ${phone.width} pixels wide in ${phone.scheme} mode: ${fault}`);
+        process.exitCode = 1;
+      }
+
+      await page.close();
+    }
+  }
+});
