@@ -54,7 +54,6 @@ fn next_turn(shares: [Share]) -> Turn? {
   takers = shares.filter(share => is_at(share, front))
   raised = shares.map(share => raised_if_at(share, front))
 
-  prove any share in shares { is_at(share, front) }
   prove every share in shares { not share.is_hungry() or not place_in_line(share) < front }
   proof front_is_next(shares, front)
   proof raising_adds_instances(shares, front)

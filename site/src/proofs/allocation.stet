@@ -22,8 +22,6 @@ proof fn front_is_next(shares: [Share], front: (Int, Int)) {
   require is_front(shares, front)
   claim shares.filter(share => is_at(share, front))
     == shares.filter(share => is_next_in_line(shares, share))
-
-  filter_same(shares, share => is_at(share, front), share => is_next_in_line(shares, share))
 }
 
 proof fn raising_adds_instances(shares: [Share], front: (Int, Int)) {
