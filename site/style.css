@@ -48,6 +48,7 @@ button.large {
 button.large:where(:not(.primary)) { background: #fff; color: var(--ink) }
 button.large.primary { border-color: var(--deep); background: var(--deep) }
 
+.confirm p { color: var(--ink) }
 .confirm-buttons button { min-height: 3rem }
 .confirm-buttons .danger { border-color: var(--short); background: var(--short); color: #fff }
 

@@ -18,6 +18,7 @@ const see = (find) => ({ find });
 const click = (find) => ({ find, click: true });
 const enter = (label, text) => ({ find: `input[aria-label="${label}"]`, enter: text });
 const limit = (text) => enter("Connection limit", text);
+const follow = (plan) => ({ find: "main", fragment: `plan=${btoa(JSON.stringify(plan))}` });
 const adjust = (name) => click(`[aria-label="Adjust ${name}"]`);
 
 // Each has a name, how many large numbers it shows, and the steps that lead to it from the sample.
@@ -31,6 +32,8 @@ const screens = [
   ["a copy", 5, [click(".sending .primary"), see(".toast[data-kind=success]")]],
   ["a removal", 4, [adjust("Mailer"), click(".remove"), see(".toast")]],
   ["a question", 5, [click(".heading button"), see(".confirm-buttons")]],
+  ["a link", 5, [limit("640"), follow({ limit: 9, services: [] }), see(".confirm-buttons")]],
+  ["no services", 0, [follow({ limit: 9, services: [] }), see(".pools:not(:has(.pool))")]],
 ];
 
 function luminance(color) {

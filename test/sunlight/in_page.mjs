@@ -1,7 +1,7 @@
 // These run in the page, so each can use nothing else from this file.
 
-// Waits for an element, and then clicks it, enters text in it or just leaves it.
-export async function act({ find, click, enter }) {
+// Waits for an element, and then may click it, enter text in it or follow a link.
+export async function act({ find, click, enter, fragment }) {
   const deadline = Date.now() + 60_000;
   while (!document.querySelector(find)) {
     if (Date.now() > deadline) throw new Error(`${find} never appeared`);
@@ -10,6 +10,7 @@ export async function act({ find, click, enter }) {
 
   const element = document.querySelector(find);
   if (click) element.click();
+  if (fragment) location.hash = fragment;
   if (enter) {
     element.value = enter;
     element.dispatchEvent(new Event("input", { bubbles: true }));
