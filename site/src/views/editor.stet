@@ -55,7 +55,7 @@ pub view Editor() {
       on.close={close()}
     >
       <div class="parts">
-        <NameField service={service}/>
+        <NameField key={id} service={service}/>
         <div aria-live="polite"><Result id={id}/></div>
         if wording.effect_on_others(id, @shares_at_opening, state.shares) is some(effect) {
           <p class="effect">{effect}</p>
@@ -73,7 +73,17 @@ pub view Editor() {
 }
 
 view NameField(service: Service) {
+  var shown = "{service.name}"
+
+  // As in a Stepper, a change from another tab replaces what's been typed.
+  task follow_the_name {
+    restart on service.name
+
+    @shown = "{service.name}"
+  }
+
   fn rename(text: Str) {
+    @shown = "{service.name}"
     name = Name.of(unicode.trim(text)) else {
       toasts.show("A name needs 1 to {max_name_length} characters.", kind: :error)
       return
@@ -91,7 +101,7 @@ view NameField(service: Service) {
     aria-label="Name"
     autocomplete="off"
     maxlength={max_name_length}
-    value="{service.name}"
+    value={edit @shown}
     on.change={rename(value)}
   />
 }
