@@ -5,10 +5,10 @@ them to run double while it redeploys. It's made for a phone in sunlight, and ha
 written in Stet, whose pages are experimental. It has been tried only in Chromium, and not on a real
 phone.
 
-    stet run --watch    # serves it locally, with Node 22.15 or later
-    stet prove          # proves the rules
-    stet test           # runs the tests, some of which need Chromium
-    stet release        # writes the site to site/dist
+    stet run --watch     # serves it locally, with Node 22.15 or later
+    stet prove           # proves the rules
+    stet test --scripts  # runs the tests, some of which need Chromium
+    stet release         # writes the site to site/dist
 
 ## Using it
 
@@ -45,23 +45,63 @@ accepts. [promises.stet](site/src/promises.stet) defines their terms apart from 
 - Raising the limit never lowers a share.
 - Working out the shares always ends, and never panics.
 
+These hold for the facts that explain those shares, in [allocation.stet](site/src/allocation.stet) and
+filling.stet.
+
+- Each share's reason is true: it has all it asked for, is held at a minimum above the waterline, won
+  the tie-break, is next in line, or waits behind services with fewer instances.
+- The services that are said to be next in line are all that are, and they stand at the waterline.
+  Only a minimum is more than one above it.
+- What's spare is just what the costliest deployment leaves. The next step's cost is just what it
+  would add to the costliest deployment, and is more than is spare. One connection for each rising
+  instance is to run, and the rest is for a deploy.
+- In "Gets 12 at a limit of 430", the page accepts that limit, it gives just 12, and no lower limit
+  gives the service more than it has. If no limit is promised, none that the page accepts would help.
+
+In [plan.stet](site/src/plan.stet), adding, adjusting or removing a service, or mending an old save,
+never leaves two services with one id or one name.
+
+**The proofs stop at values.** They don't cover putting those into words, drawing them, or passing the
+right plan to the proved functions. Which names count as the same is only tested, as is that finding a
+free name ends.
+
+### Checked at run time
+
+Each number's range, a minimum that's no more than the wish, and distinct ids and names are part of
+the types. They're checked as a link or a save is read, and wherever else a plan is built without a
+proof, as after a move.
+
 ### Only tested
 
-- Everything between those shares and the screen: the sentences, "Gets 12 at a limit of 430", the
-  vessels, the bars and the summary. Page tests compare them with answers worked out by hand, and the
-  reason for each share is checked on generated plans.
-- Entering numbers, adding, removing and moving services, saving, Undo, two tabs at once, and links.
-- That the page fits a phone, and that a button in the sheet stays still while the result changes.
+- **The words.** Each verdict, sentence and promised limit is compared with those of a
+  [plain model](site/src/by_hand.tests), on generated plans up to the largest numbers and limit.
+- **The screen and the summary.** An [audit](site/src/audit.tests) reads them back. The pool sizes have
+  to fit every deployment and match the model, and during a shortfall there may be none anywhere.
+  It runs on generated plans, on generated changes in two tabs, and during random use, where it reads
+  the screen after every step and the summary after every tenth.
+- **Sunlight.** On eleven screens, in light and dark mode, [a script](test/sunlight.mjs) finds each
+  pool size bold and at least 40 pixels high, its sentence at least 16, and all text at least 13, with
+  a contrast of 7 to 1. That leaves out disabled buttons, icons and drawings.
+- **A thumb.** Every control is at least 44 pixels each way. On an upright phone, those that adjust a
+  number are in the lower half of the screen, and work by touch. The page fits a phone, and a button
+  in the sheet stays still while the result changes.
+- **By examples:** the heights of the vessels and the widths of the bars, refused entries, moving
+  services, Redo, damaged saves, and links.
 
 ## Smaller decisions
 
 - The deployment's room counts toward a shortfall, so minimums that fit only while nobody deploys get
   no allocation. Two deployments at once aren't covered.
 - The limit is from 1 to 999,999, and a service's numbers are from 1 to 9,999. A name has 1 to 40
-  characters, and you can't give a service another's name.
+  characters, and no two are the same, ignoring case, extra spaces and invisible characters.
+- The page never offers a limit that it would refuse. A card then says "Stays at 50 even at the highest
+  limit", and the slider says "Everyone is full above 999,999".
 - Raising a minimum past what a service would like takes that up too. Nothing lowers a minimum for you.
 - A link asks before it replaces a plan of your own. A damaged link says so, and a damaged save gives
   way to the sample.
+- A link in which two services have one name counts as damaged. An old save like that is kept, and its
+  second "Api" becomes "Api 2".
+- A change from another tab replaces whatever you've typed in that field and not yet entered.
 - The page stays light in dark mode, since that's easier to read in the sun.
 
 It uses Stet's look, dialog, toasts, icons, sortable and undo. It leaves extra/data_table, since the
@@ -70,4 +110,4 @@ results are cards built round a large number and a sentence, with no columns to 
 ## The code
 
 In site/src, `water` and `filling` work out the shares, and `allocation`, `wording` and `message`
-explain them. `plan` is what's entered, `state` keeps it, and `views/` draws it.
+explain them. `plan` and `names` cover what's entered, `state` keeps it, and `views/` draws it.
