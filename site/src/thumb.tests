@@ -91,3 +91,25 @@ test "every number can be adjusted by touch, in the lower half of an upright pho
   // The page has scrolled down to Mailer by now.
   expect is_within_reach(tab, ".limit", width, height)
 }
+
+test "a scroll that starts on the slider leaves the limit alone" {
+  tab = open_phone(390, 844)
+  tab.finger_down("Slide the connection limit", 320.0, 22.0)
+  tab.finger_move("Slide the connection limit", 322.0, -300.0)
+  tab.finger_up()
+  expect tab.bounding_box("Undo").y < 0.0
+  expect tab.value("Connection limit") == "400"
+}
+
+test "a second tap on Done lands on the slider, and leaves the limit alone" {
+  tab = open_phone(390, 844)
+  tab.tap("Adjust Mailer")
+  wait(1s)
+  done = tab.bounding_box("Done")
+  tab.tap("Done")
+  track = tab.bounding_box("Slide the connection limit")
+  (x, y) = (done.x + done.width / 2.0, done.y + done.height / 2.0)
+  tab.finger_down("Slide the connection limit", x - track.x, y - track.y)
+  tab.finger_up()
+  expect tab.value("Connection limit") == "400"
+}
