@@ -113,3 +113,30 @@ test "a second tap on Done lands on the slider, and leaves the limit alone" {
   tab.finger_up()
   expect tab.value("Connection limit") == "400"
 }
+
+// Puts a finger on a point of the window, and moves it that far.
+fn swipe(tab: BrowserTab, x: F64, y: F64, right: F64, down: F64) {
+  top = tab.bounding_box(css("html")).y
+  tab.finger_down(css("html"), x, y - top)
+  tab.finger_move(css("html"), x + right, y - top + down)
+  tab.finger_up()
+}
+
+test "a scroll changes nothing, whichever control it starts on" {
+  set_time_limit(120s)
+  tab = open_phone(390, 844)
+  part = each("body", ".editor")
+  if part == ".editor" { tab.tap("Adjust Checkout") }
+  wait(1s)
+
+  // A handle is there to be dragged up and down.
+  for box in tab.bounding_boxes(css("{part} {controls}:not(.sortable-handle)")) {
+    if box.y + box.height > 844.0 { continue }
+    down = if box.y < 100.0 { 100.0 } else { -100.0 }
+    for right in [-70.0, 0.0, 20.0] {
+      swipe(tab, box.x + box.width * 0.8, box.y + box.height / 2.0, right, down)
+      expect tab.stored(:local, "plan") is none
+      tab.scroll_by(css("html"), 0.0, -1000.0)
+    }
+  }
+}
