@@ -84,7 +84,7 @@ proof, as after a move.
   a contrast of 7 to 1. That leaves out disabled buttons, icons and drawings.
 - **A thumb.** Every control is at least 44 pixels each way. On an upright phone, those that adjust a
   number are in the lower half of the screen, and work by touch. The page fits a phone, and a button
-  in the sheet stays still while the result changes.
+  in the sheet stays still while the result changes. A scroll that starts on a control changes nothing.
 - **By examples:** the heights of the vessels and the widths of the bars, refused entries, moving
   services, Redo, damaged saves, and links.
 
@@ -96,6 +96,7 @@ proof, as after a move.
   characters, and no two are the same, ignoring case, extra spaces and invisible characters.
 - The page never offers a limit that it would refuse. A card then says "Stays at 50 even at the highest
   limit", and the slider says "Everyone is full above 999,999".
+- A finger has to slide to move the slider. A tap on it does nothing, and nor does a scroll.
 - Raising a minimum past what a service would like takes that up too. Nothing lowers a minimum for you.
 - A link asks before it replaces a plan of your own. A damaged link says so, and a damaged save gives
   way to the sample.

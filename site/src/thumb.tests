@@ -1,5 +1,5 @@
 // Measures the controls as Chromium lays them out on a phone.
-import test_tabs { BrowserTab, css, open_blank_tab, wait }
+import test_tabs { BoundingBox, BrowserTab, css, open_blank_tab, wait }
 import ./message { link_fragment }
 import ./page_helpers { enter, sizes }
 import ./plan { Plan, sample }
@@ -98,7 +98,7 @@ test "a scroll that starts on the slider leaves the limit alone" {
   tab.finger_move("Slide the connection limit", 322.0, -300.0)
   tab.finger_up()
   expect tab.bounding_box("Undo").y < 0.0
-  expect tab.value("Connection limit") == "400"
+  expect tab.value("Connection limit") == "400" and tab.value("Slide the connection limit") == "400"
 }
 
 test "a second tap on Done lands on the slider, and leaves the limit alone" {
@@ -114,11 +114,12 @@ test "a second tap on Done lands on the slider, and leaves the limit alone" {
   expect tab.value("Connection limit") == "400"
 }
 
-// Puts a finger on a point of the window, and moves it that far.
-fn swipe(tab: BrowserTab, x: F64, y: F64, right: F64, down: F64) {
-  top = tab.bounding_box(css("html")).y
-  tab.finger_down(css("html"), x, y - top)
-  tab.finger_move(css("html"), x + right, y - top + down)
+// Puts a finger on a control of `part`, off its middle, and moves it that far.
+fn swipe(tab: BrowserTab, part: Str, control: BoundingBox, right: F64, down: F64) {
+  frame = tab.bounding_box(css(part))
+  (x, y) = (control.x + control.width * 0.8 - frame.x, control.y + control.height / 2.0 - frame.y)
+  tab.finger_down(css(part), x, y)
+  tab.finger_move(css(part), x + right, y + down)
   tab.finger_up()
 }
 
@@ -134,9 +135,21 @@ test "a scroll changes nothing, whichever control it starts on" {
     if box.y + box.height > 844.0 { continue }
     down = if box.y < 100.0 { 100.0 } else { -100.0 }
     for right in [-70.0, 0.0, 20.0] {
-      swipe(tab, box.x + box.width * 0.8, box.y + box.height / 2.0, right, down)
+      swipe(tab, part, box, right, down)
       expect tab.stored(:local, "plan") is none
-      tab.scroll_by(css("html"), 0.0, -1000.0)
+      tab.scroll_by(css(part), 0.0, -1000.0)
     }
   }
+}
+
+test "a mouse or a key still moves the slider at once, even after a touch" {
+  tab = open_phone(390, 844)
+  slider = "Slide the connection limit"
+  tab.tap(slider)
+  tab.press_in(slider, "right")
+  expect tab.value("Connection limit") == "401"
+  tab.point_at(slider, tab.bounding_box(slider).width - 1.0, 22.0)
+  tab.pointer_down()
+  tab.pointer_up()
+  expect tab.value("Connection limit") == "768"
 }

@@ -20,46 +20,55 @@ pub fn release_entry() {
   if @entry == :held and document.active_element?.as<HTMLElement>() is some(field) { field.blur() }
 }
 
-// The slider's track is colored by what each limit would mean: too few, shared out, or plenty.
 pub view LimitControl() {
-  live limit = state.current.limit
   live for_minimums = peak(at_minimum(state.current.services))
   live for_everything = peak(at_wanted(state.current.services))
 
-  // This leaves the limit out, or the track would stretch while it's being dragged.
-  live track_end = (@for_everything * 6 / 5).clamp(100, max_limit)
-
-  <section
-    class="limit"
-    aria-label="The database"
-    on.input={@entry = :typed}
-    on.change={@entry = :settled}
-    on.focusout={@entry = :settled}
-    on.mousedown={event.stop_propagation()}
-  >
-    <Stepper
-      label="Connection limit"
-      hint="For all services"
-      number={@limit}
-      least={1}
-      most={max_limit}
-      on.change={state.set_limit(value)}
-    />
-    <input
-      type="range"
-      aria-label="Slide the connection limit"
-      min="1"
-      max={@track_end}
-      value={min(@limit, @track_end)}
-      style.--minimums="{@for_minimums * 100 / @track_end}%"
-      style.--everything="{@for_everything * 100 / @track_end}%"
-      on.input={state.set_limit(value)}
-    />
+  <section class="limit" aria-label="The database" on.mousedown={event.stop_propagation()}>
+    <div on.input={@entry = :typed} on.change={@entry = :settled} on.focusout={@entry = :settled}>
+      <Stepper
+        label="Connection limit"
+        hint="For all services"
+        number={state.current.limit}
+        least={1}
+        most={max_limit}
+        on.change={state.set_limit(value)}
+      />
+    </div>
+    <Slider for_minimums={@for_minimums} for_everything={@for_everything}/>
     <p class="marks">
       <Mark label="Minimums fit" needed={@for_minimums}/>
       <Mark label="Everyone is full" needed={@for_everything}/>
     </p>
   </section>
+}
+
+// The track is colored by what each limit would mean: too few, shared out, or plenty.
+view Slider(for_minimums: Int, for_everything: Int) {
+  // A browser moves the knob to where a finger lands, before it knows that the finger is only
+  // scrolling. So that first move doesn't count, and a finger has to slide.
+  var is_finger_landing = false
+
+  // This leaves the limit out, or the track would stretch while it's being dragged.
+  live track_end = (for_everything * 6 / 5).clamp(100, max_limit)
+
+  <input
+    type="range"
+    aria-label="Slide the connection limit"
+    min="1"
+    max={@track_end}
+    value={min(state.current.limit, @track_end)}
+    style.--minimums="{for_minimums * 100 / @track_end}%"
+    style.--everything="{for_everything * 100 / @track_end}%"
+    on.pointerdown={
+      @is_finger_landing = event.touch
+      // Otherwise a tap would come again, as a press of the mouse.
+      if @is_finger_landing { event.prevent_default() }
+    }
+    on.pointerup={@is_finger_landing = false}
+    on.pointercancel={@is_finger_landing = false}
+    on.input={if @is_finger_landing { @is_finger_landing = false } else { state.set_limit(value) }}
+  />
 }
 
 // This names no limit that's too high for the page to accept.
