@@ -105,3 +105,11 @@ test "the page still answers when nothing can be saved" {
   enter(tab, "Connection limit", "640")
   expect sizes(tab) == "20 16 18 5 22"
 }
+
+test "a tab that slept through another's work doesn't save over it" {
+  tab = open_tab("/")
+  tab.store(:local, "plan", two_apis.replace_first("Api", "Web"), is_heard: false)
+  enter(tab, "Connection limit", "640")
+  tab.reload()
+  expect tab.texts(css(".pool h3")) == ["Web", "Api"] and tab.value("Connection limit") == "640"
+}
