@@ -1,6 +1,9 @@
-import test_tabs { css, open_blank_tab, open_tab, wait }
+import json
+import test_tabs { BrowserTab, css, open_blank_tab, open_tab, wait }
 import ./helpers { two_apis }
+import ./message { link_fragment }
 import ./page_helpers { enter, sizes }
+import ./plan { sample }
 
 with test_tabs
 
@@ -112,4 +115,39 @@ test "a tab that slept through another's work doesn't save over it" {
   enter(tab, "Connection limit", "640")
   tab.reload()
   expect tab.texts(css(".pool h3")) == ["Web", "Api"] and tab.value("Connection limit") == "640"
+}
+
+type Deed = look | set_limit | add | adjust | remove | move | clear | undo | redo | follow_link
+
+fn do_deed(tab: BrowserTab, deed: Deed) {
+  match deed {
+    :look => {
+      tab.hide()
+      tab.show()
+    }
+    :set_limit => enter(tab, "Connection limit", "640")
+    :add => tab.click("Add a service")
+    :adjust => for label in ["Adjust Mailer", "Increase Instances", "Done"] { tab.click(label) }
+    :remove => for label in ["Adjust Mailer", "Remove"] { tab.click(label) }
+    :move => for key in ["space", "down", "space"] { tab.press_in("Move Search", key) }
+    :clear => for label in ["Clear all", "Remove all"] { tab.click(label) }
+    :undo => if tab.is_enabled("Undo") { tab.click("Undo") }
+    :redo => if tab.is_enabled("Redo") { tab.click("Redo") }
+    :follow_link => tab.visit("/#{link_fragment(Plan { ..sample(), limit: 640 })}")
+  }
+}
+
+test "whatever it does next, a tab that missed a save ends up like one that heard it" {
+  deed = each(Deed.all)
+  newer = Plan { limit: 300, services: sample().services[1..] }
+  endings = [true, false].map(is_heard => {
+    tab = open_tab("/", browser: "{is_heard}")
+    tab.click("Increase Connection limit")
+    if deed != :undo { tab.click("Undo") }
+    tab.store(:local, "plan", json.encode(newer.written()), is_heard: is_heard)
+    do_deed(tab, deed)
+    (tab.stored(:local, "plan"), tab.screen())
+  })
+
+  expect endings[0] == endings[1]
 }
