@@ -79,6 +79,8 @@ proof, as after a move.
   to fit every deployment and match the model, and during a shortfall there may be none anywhere.
   It runs on generated plans, on generated changes in two tabs, and during random use, where it reads
   the screen after every step and the summary after every tenth.
+- **Nothing is saved over.** A tab that slept through another's save ends up like one that heard it,
+  after each kind of change.
 - **Sunlight.** On eleven screens, in light and dark mode, [a script](test/sunlight.mjs) finds each
   pool size bold and at least 40 pixels high, its sentence at least 16, and all text at least 13, with
   a contrast of 7 to 1. That leaves out disabled buttons, icons and drawings.

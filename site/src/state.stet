@@ -31,43 +31,63 @@ pub live allocated = if @outcome is :shared(shares) {
 
 pub live shares = @allocated?.shares else []
 
-pub fn set_limit(limit: Limit) { save(Plan { ..@current, limit }, subject: :limit) }
+// A tab that's asleep misses what others save, so call this before acting on the plan.
+pub fn catch_up() { @saved.read_again() }
+
+fn newest() -> Plan {
+  catch_up()
+  @current
+}
+
+task catch_up_on_waking {
+  loop {
+    await Window.wait_for(["visibilitychange", "pageshow"])
+    catch_up()
+  }
+}
+
+pub fn set_limit(limit: Limit) { save(Plan { ..newest(), limit }, subject: :limit) }
 
 pub fn adjust(id: Int, setting: Setting) {
-  var next = copy @current
+  var next = newest()
   next.adjust(id, setting)
   save(next, subject: :service(id))
 }
 
 pub fn add_service() -> Int {
-  var next = copy @current
+  var next = newest()
   id = next.add()
   save(next)
   id
 }
 
 pub fn remove_service(id: Int) {
-  var next = copy @current
+  var next = newest()
   next.remove(id)
   save(next)
 }
 
 pub fn move_service(move: Move<Int>) {
-  var services = copy @current.services
+  var services = newest().services
   move.apply(edit services, service => service.id)
   save(Plan { ..@current, services })
 }
 
-pub fn start_from(next: Plan) { save(next) }
+pub fn clear_services() { save(Plan { ..newest(), services: [] }) }
+
+pub fn start_from(next: Plan) {
+  catch_up()
+  save(next)
+}
 
 pub fn undo_change() {
-  var earlier = copy @current
+  var earlier = newest()
   if @history.undo(edit earlier) { @saved.set(earlier.written()) }
   @last_touch = none
 }
 
 pub fn redo_change() {
-  var later = copy @current
+  var later = newest()
   if @history.redo(edit later) { @saved.set(later.written()) }
   @last_touch = none
 }

@@ -109,6 +109,18 @@ test "the page still answers when nothing can be saved" {
   expect sizes(tab) == "20 16 18 5 22"
 }
 
+test "changes that couldn't be saved aren't lost to the older save" {
+  tab = open_tab("/")
+  if each(true, false) { enter(tab, "Connection limit", "200") }
+  tab.set_storage_full(true)
+  enter(tab, "Connection limit", "640")
+  tab.hide()
+  tab.show()
+  tab.click("Adjust Mailer")
+  tab.click("Increase Would like")
+  expect sizes(tab) == "19 16 18 6 20"
+}
+
 test "a tab that slept through another's work doesn't save over it" {
   tab = open_tab("/")
   tab.store(:local, "plan", two_apis.replace_first("Api", "Web"), is_heard: false)
@@ -146,7 +158,9 @@ test "whatever it does next, a tab that missed a save ends up like one that hear
     if deed != :undo { tab.click("Undo") }
     tab.store(:local, "plan", json.encode(newer.written()), is_heard: is_heard)
     do_deed(tab, deed)
-    (tab.stored(:local, "plan"), tab.screen())
+
+    // A drop is announced by its place in the list that was dragged.
+    (tab.stored(:local, "plan"), tab.screen().replace("Search, 4 of 5", "Search, 3 of 4"))
   })
 
   expect endings[0] == endings[1]

@@ -19,6 +19,7 @@ pub fn open(id: Int) {
 }
 
 pub fn open_new() {
+  state.catch_up()
   @shares_at_opening = state.shares
   @open_id = state.add_service()
 }

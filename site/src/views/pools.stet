@@ -3,7 +3,7 @@ import icons { Icon }
 import extra/sortable { Sortable }
 import widgets/dialog
 import ../allocation { Allocation }
-import ../plan { Plan, sample }
+import ../plan { sample }
 import ../service { Service }
 import ../share { Share }
 import ../state
@@ -14,7 +14,7 @@ action clear() {
   skip if running
 
   if await dialog.confirm("Remove every service?", accept: "Remove all", is_destructive: true) {
-    state.start_from(Plan { limit: state.current.limit, services: [] })
+    state.clear_services()
   }
 }
 

@@ -61,6 +61,7 @@ task watch_for_links {
 }
 
 fn offer(linked: Plan) {
+  state.catch_up()
   has_own_work = state.current != sample() and state.current != linked
   if has_own_work { @offered = linked } else { accept(linked) }
 }
