@@ -93,3 +93,10 @@ test "an outsized wish gains nothing, and doesn't flatten the picture" {
   expect sizes(tab) == "11 10 11 5 14"
   expect tab.count(css(".endless")) == 1 and percent_of(tab, ".vessel:nth-child(5) .water") == 25
 }
+
+test "the sheet doesn't blame its service for what another tab did" {
+  (first, second) = (open_tab("/"), open_tab("/"))
+  first.click("Adjust Mailer")
+  enter(second, "Connection limit", "300")
+  expect first.texts(css(".effect")) == []
+}
