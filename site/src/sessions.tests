@@ -135,3 +135,18 @@ test "two tabs show the plan that was meant, after any changes and undoing" (ses
   audit_screen(tabs[0], plan)
   audit_summary(tabs[1], plan)
 }
+
+test "a sheet reports just what its own changes moved, whatever another tab does meanwhile" {
+  (here, there) = (open_tab("/"), open_tab("/"))
+  here.click("Adjust Checkout")
+  enter(here, "Instances", "10")
+  step = each(Step.limit(100), Step.set(1, :instances, :few(2)), Step.add, Step.remove(1))
+  plan = take_step(there, saved_plan(here), step)
+  expect here.texts(css(".effect")) == []
+
+  for instances in ["3", "1"] {
+    enter(here, "Instances", instances)
+    expect here.count(css(".effect")) == 1
+    expect here.texts(css(".effect")) == effect(plan, saved_plan(here).services, 0)
+  }
+}
