@@ -3,6 +3,7 @@
 import unicode
 import widgets/dialog
 import widgets/toasts
+import ../plan { Plan, Setting }
 import ../service { Name, Service, max_count, max_name_length }
 import ../share { Share }
 import ../state
@@ -10,18 +11,35 @@ import ../wording
 import ./pools { Result }
 import ./stepper { Stepper }
 
+// A run of changes in the sheet, with no others among them.
+type Run { shares_before: List<Share>, plan_after: Plan }
+
 var open_id: Int? = none
-var shares_at_opening: List<Share> = []
+var last_run: Run? = none
+
+// The sheet only answers for its own changes, so one from elsewhere starts the count again.
+live shares_before = match @last_run {
+  some(run) if run.plan_after == state.current => run.shares_before
+  else => state.shares
+}
 
 pub fn open(id: Int) {
-  @shares_at_opening = state.shares
+  @last_run = none
   @open_id = id
 }
 
 pub fn open_new() {
   state.catch_up()
-  @shares_at_opening = state.shares
+  before = copy state.shares
   @open_id = state.add_service()
+  @last_run = Run { shares_before: before, plan_after: state.current }
+}
+
+fn adjust(id: Int, setting: Setting) {
+  state.catch_up()
+  before = copy @shares_before
+  state.adjust(id, setting)
+  @last_run = Run { shares_before: before, plan_after: state.current }
 }
 
 // Some phones leave the focus in a field when a button is tapped, and a field that's removed with
@@ -58,7 +76,7 @@ pub view Editor() {
       <div class="parts">
         <NameField key={id} service={service}/>
         <div aria-live="polite"><Result id={id}/></div>
-        if wording.effect_on_others(id, @shares_at_opening, state.shares) is some(effect) {
+        if wording.effect_on_others(id, @shares_before, state.shares) is some(effect) {
           <p class="effect">{effect}</p>
         }
         <div class="controls">
@@ -93,7 +111,7 @@ view NameField(service: Service) {
     if state.current.owner_of(name) is some(owner) and owner != service.id {
       toasts.show("Another service is already called {name}.", kind: :error)
     } else {
-      state.adjust(service.id, :name(name))
+      adjust(service.id, :name(name))
     }
   }
 
@@ -115,7 +133,7 @@ view Numbers(service: Service) {
       number={service.instances}
       least={1}
       most={max_count}
-      on.change={state.adjust(service.id, :instances(value))}
+      on.change={adjust(service.id, :instances(value))}
     />
     <Stepper
       label="Needs at least"
@@ -123,7 +141,7 @@ view Numbers(service: Service) {
       number={service.minimum}
       least={1}
       most={max_count}
-      on.change={state.adjust(service.id, :minimum(value))}
+      on.change={adjust(service.id, :minimum(value))}
     />
     <Stepper
       label="Would like"
@@ -131,7 +149,7 @@ view Numbers(service: Service) {
       number={service.wanted}
       least={service.minimum}
       most={max_count}
-      on.change={state.adjust(service.id, :wanted(value))}
+      on.change={adjust(service.id, :wanted(value))}
     />
   </div>
 }
