@@ -58,6 +58,13 @@ test "a nudge goes on from a number that has only been typed" {
   expect tab.value("Connection limit") == "201"
 }
 
+test "it does so too on a phone that leaves the focus in the field" {
+  tab = open_tab("/")
+  tab.type("Connection limit", "200")
+  tab.fire_event("Increase Connection limit", "click")
+  expect tab.value("Connection limit") == "201"
+}
+
 test "an entry that isn't a limit is turned down" {
   tab = open_tab("/")
   enter(tab, "Connection limit", each("", "0", "-5", "2.5", "lots", "1000000"))

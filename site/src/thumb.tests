@@ -153,3 +153,10 @@ test "a mouse or a key still moves the slider at once, even after a touch" {
   tab.pointer_up()
   expect tab.value("Connection limit") == "768"
 }
+
+test "a typed limit counts once she scrolls to the pool sizes" {
+  tab = open_phone(390, 844)
+  tab.type("Connection limit", "112")
+  swipe(tab, "body", tab.bounding_box(css(".budget")), 0.0, -200.0)
+  expect tab.value("Connection limit") == "112" and sizes(tab) == "4 2 2 1 14"
+}
