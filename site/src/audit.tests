@@ -12,6 +12,7 @@ pub fn audit_screen(tab: BrowserTab, plan: Plan) {
   expect tab.texts(css(".marks small"))
     == ["Minimums fit {mark(least_limit(plan.services))}", "Everyone is full {mark(full)}"]
 
+  audit_fields(tab, plan)
   if least_limit(plan.services) > plan.limit {
     audit_shortfall(tab, plan)
     return
@@ -22,6 +23,28 @@ pub fn audit_screen(tab: BrowserTab, plan: Plan) {
   audit_cards(tab, plan, sizes)
   audit_totals(tab, plan, sizes)
   expect tab.count(css(".shortfall, .no-size")) == 0
+}
+
+// A field shows the number that the results are for, or else says that it doesn't.
+fn audit_fields(tab: BrowserTab, plan: Plan) {
+  var fields: List<(Text, Int)> = [("Connection limit", plan.limit)]
+  if open_place(tab, plan) is some(open) {
+    service = plan.services[open]
+    fields.push(("Instances", service.instances))
+    fields.push(("Needs at least", service.minimum))
+    fields.push(("Would like", service.wanted))
+  }
+
+  expect tab.texts(css(".stepper small")).map(hint => hint == "Not entered")
+    == fields.map(((label, number)) => tab.value(label) != "{number}")
+}
+
+// Gives the position of the service whose sheet is open.
+fn open_place(tab: BrowserTab, plan: Plan) -> Int? {
+  if tab.count(css(".editor")) == 0 { return none }
+  title = tab.name_of(css(".editor"))
+  plan.services.find_where(service => title == as_shown("Adjusting {service.name}"))
+    else panic("{title}, which isn't in the plan")
 }
 
 fn audit_sizes(sizes: [Int], plan: Plan) {
@@ -44,10 +67,7 @@ fn audit_cards(tab: BrowserTab, plan: Plan, sizes: [Int]) {
     == positions.map(at => "{sizes[at]} ×{services[at].instances}")
 
   // An open sheet says just what its service's card does.
-  if tab.count(css(".editor")) == 0 { return }
-  title = tab.name_of(css(".editor"))
-  open = services.find_where(service => title == as_shown("Adjusting {service.name}"))
-    else panic("{title}, which isn't in the plan")
+  open = open_place(tab, plan) else return
   expect tab.texts(css(".editor .result")) == [tab.texts(css(".pool .result"))[open]]
 }
 

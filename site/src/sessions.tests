@@ -150,3 +150,16 @@ test "a sheet reports just what its own changes moved, whatever another tab does
     expect here.texts(css(".effect")) == effect(plan, saved_plan(here).services, 0)
   }
 }
+
+// The click is fired, so that it leaves the focus where it is.
+test "in any field, a typed number isn't taken for an entered one, and a nudge goes on from it" {
+  tab = open_tab("/")
+  label = each("Connection limit", "Instances", "Needs at least", "Would like")
+  (button, step) = each(("Increase", 1), ("Decrease", -1))
+  if label != "Connection limit" { tab.click("Adjust Reports") }
+  tab.type(label, "21")
+  audit_screen(tab, sample())
+  tab.fire_event("{button} {label}", "click")
+  expect tab.value(label) == "{21 + step}" and not tab.is_visible("Not entered")
+  audit_screen(tab, saved_plan(tab))
+}
