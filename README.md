@@ -98,6 +98,8 @@ proof, as after a move.
   characters, and no two are the same, ignoring case, extra spaces and invisible characters.
 - The page never offers a limit that it would refuse. A card then says "Stays at 50 even at the highest
   limit", and the slider says "Everyone is full above 999,999".
+- A typed number counts once you press Enter, leave the field or nudge it, and a limit also does when
+  you scroll with a finger. Until then it's marked "Not entered", and a reload drops it.
 - A finger has to slide to move the slider. A tap on it does nothing, and nor does a scroll.
 - Raising a minimum past what a service would like takes that up too. Nothing lowers a minimum for you.
 - A link asks before it replaces a plan of your own. A damaged link says so, and a damaged save gives

@@ -33,6 +33,7 @@ view Page() {
     <main
       on.mousedown={if limit.hold_entry() { event.prevent_default() }}
       on.mouseup={limit.release_entry()}
+      on.pointercancel={limit.finish_entry()}
     >
       <div class="overview">
         <LimitControl/>

@@ -17,7 +17,13 @@ pub fn hold_entry() -> Bool {
 }
 
 pub fn release_entry() {
-  if @entry == :held and document.active_element?.as<HTMLElement>() is some(field) { field.blur() }
+  if @entry == :held { finish_entry() }
+}
+
+// Scrolling to the results leaves the focus in the field, so a finger's scroll calls this.
+pub fn finish_entry() {
+  if @entry == :settled { return }
+  if document.active_element?.as<HTMLElement>() is some(field) { field.blur() }
 }
 
 pub view LimitControl() {

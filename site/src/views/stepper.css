@@ -1,6 +1,7 @@
 .stepper { display: flex; align-items: center; gap: 0.3rem }
 .words { display: grid; flex: 1; min-width: 0; line-height: 1.2 }
 strong { font-size: 1.05rem; font-weight: 800 }
+.pending { color: var(--short); font-weight: 700 }
 
 button, input { flex: none; height: var(--thumb); padding: 0; border: 2px solid var(--ink) }
 button { width: var(--thumb); background: var(--ink); color: #fff }

@@ -6,6 +6,9 @@ import widgets/toasts
 pub view Stepper(label: Str, hint: Str, number: Int, least: Int, most: Int, on.change: Int) {
   var shown = "{number}"
 
+  // Some phones leave the focus in the field when a button is tapped, so it may not be entered yet.
+  live nudged_from = number_in(@shown, least, most) else number
+
   // If the number changes meanwhile, as it can from another tab, that replaces what's been typed.
   // Otherwise the field would show one number, and the results would be for another.
   task follow_the_number {
@@ -14,10 +17,14 @@ pub view Stepper(label: Str, hint: Str, number: Int, least: Int, most: Int, on.c
     @shown = "{number}"
   }
 
+  fn set(chosen: Int) {
+    @shown = "{chosen}"
+    on.change(chosen)
+  }
+
   fn enter(text: Str) {
-    if text.trim().to_int() is some(typed) and least <= typed <= most {
-      @shown = "{typed}"
-      on.change(typed)
+    if number_in(text, least, most) is some(typed) {
+      set(typed)
     } else {
       @shown = "{number}"
       toasts.show(
@@ -30,12 +37,16 @@ pub view Stepper(label: Str, hint: Str, number: Int, least: Int, most: Int, on.c
   <div class="stepper">
     <div class="words">
       <strong>{label}</strong>
-      <small>{hint}</small>
+      if @shown == "{number}" {
+        <small>{hint}</small>
+      } else {
+        <small class="pending">"Not entered"</small>
+      }
     </div>
     <button
       aria-label="Decrease {label}"
-      disabled={number <= least}
-      on.click={on.change(number - 1)}
+      disabled={@nudged_from <= least}
+      on.click={set(@nudged_from - 1)}
     >
       <Icon name={icons.minus}/>
     </button>
@@ -49,10 +60,15 @@ pub view Stepper(label: Str, hint: Str, number: Int, least: Int, most: Int, on.c
     />
     <button
       aria-label="Increase {label}"
-      disabled={number >= most}
-      on.click={on.change(number + 1)}
+      disabled={@nudged_from >= most}
+      on.click={set(@nudged_from + 1)}
     >
       <Icon name={icons.plus}/>
     </button>
   </div>
+}
+
+fn number_in(text: Str, least: Int, most: Int) -> Int? {
+  number = try text.trim().to_int()
+  if least <= number <= most { number } else { none }
 }
