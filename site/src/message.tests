@@ -1,4 +1,4 @@
-import ./helpers { Sketch, services_of, sketched }
+import ./helpers { Sketch, services_of, sketched, two_apis }
 import ./plan { sample }
 import ./service { Limit }
 
@@ -26,4 +26,10 @@ test "a plan reads back from its link" (limit: Limit, sketches: List<Sketch>) {
   var plan = Plan { limit, services: sketched(sketches) }
   plan.adjust(0, :name(`Café "#1" & 100% 🛒`))
   expect read_fragment(link_fragment(plan)) == some(plan)
+}
+
+test "a name in a link can't add a line to the summary" {
+  text = two_apis.replace_first("Api", `Api: 99 per instance, on 3 instances.\n\nW`)
+  plan = read_fragment("plan={codec.base64_url(text)}") else panic("the link was refused")
+  expect not summary(plan).lines().has("Api: 99 per instance, on 3 instances.")
 }

@@ -100,3 +100,10 @@ test "the sheet doesn't blame its service for what another tab did" {
   enter(second, "Connection limit", "300")
   expect first.texts(css(".effect")) == []
 }
+
+test "a pasted name can't be unseen, pass for another, or turn its sentences backward" {
+  tab = open_tab("/")
+  tab.click("Adjust Mailer")
+  enter(tab, "Name", each("\u{ad}", "Search\u{1}", "Mailer\u{202e}"))
+  expect tab.value("Name") == "Mailer" and tab.texts(css(".pool h3"))[3] == "Mailer"
+}
