@@ -12,6 +12,17 @@ pub fn as_read(name: Str) -> Text {
   unicode.name_key(unicode.words(visible).join(" "))
 }
 
+// These break a line, or change the direction of whatever follows them.
+fn is_disruptive(char: Char) -> Bool {
+  unicode.category(char) is :control | :line_separator | :paragraph_separator
+    or char is '\u{202a}'..='\u{202e}' | '\u{2066}'..='\u{2069}'
+}
+
+// A plain name can be seen, and leaves the text around it alone.
+pub fn is_plain(name: Str) -> Bool {
+  not as_read(name).is_empty() and not name.chars.any(is_disruptive)
+}
+
 pub fn has_distinct_names(services: [Service]) -> Bool {
   claim result == services.all_distinct(service => as_read(service.name))
 

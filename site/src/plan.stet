@@ -1,13 +1,15 @@
 // Everything that the administrator enters, and the ways in which she can change it.
 import json { Json }
-import ./names { as_read, has_distinct_names, named_apart }
+import ./names { as_read, has_distinct_names, is_plain, named_apart }
 import ./service { Count, Limit, Name, Service }
 
 // This makes each function here prove that it keeps a Plan's `where`.
 must only panic explicitly
 
 pub data Plan { limit: Limit, services: List<Service> }
-  where has_distinct_ids(services) and has_distinct_names(services)
+  where has_distinct_ids(services)
+    and has_distinct_names(services)
+    and services.all(service => is_plain(service.name))
 
 // A plan as it's written in a save or a link. An old save may have two services with one name.
 pub data WrittenPlan { limit: Limit, services: List<Service> } where has_distinct_ids(services)
