@@ -58,18 +58,19 @@ filling.stet.
 - In "Gets 12 at a limit of 430", the page accepts that limit, it gives just 12, and no lower limit
   gives the service more than it has. If no limit is promised, none that the page accepts would help.
 
-In [plan.stet](site/src/plan.stet), adding, adjusting or removing a service, or mending an old save,
-never leaves two services with one id or one name.
+In [plan.stet](site/src/plan.stet), adding, adjusting or removing a service, or mending a save or a
+link, never leaves two services with one id or one name, nor a name that's invisible, or that has a
+line break or a direction override in it.
 
 **The proofs stop at values.** They don't cover putting those into words, drawing them, or passing the
-right plan to the proved functions. Which names count as the same is only tested, as is that finding a
-free name ends.
+right plan to the proved functions. Which names count as the same, or as plain, is only tested, as is
+that finding a free name ends. So is that each change to a plan does what was asked.
 
 ### Checked at run time
 
-Each number's range, a minimum that's no more than the wish, and distinct ids and names are part of
-the types. They're checked as a link or a save is read, and wherever else a plan is built without a
-proof, as after a move.
+Each number's range, a minimum that's no more than the wish, distinct ids, and plain and distinct names
+are part of the types. They're checked as a name is made, as a link or a save is read, and wherever else
+a plan is built without a proof, as after a move.
 
 ### Only tested
 
@@ -96,6 +97,8 @@ proof, as after a move.
   no allocation. Two deployments at once aren't covered.
 - The limit is from 1 to 999,999, and a service's numbers are from 1 to 9,999. A name has 1 to 40
   characters, and no two are the same, ignoring case, extra spaces and invisible characters.
+- Wherever a name comes from, a tab or a line break in it becomes a space, and other control characters
+  and direction overrides are dropped. An invisible name in a save or a link becomes "Service 3".
 - The page never offers a limit that it would refuse. A card then says "Stays at 50 even at the highest
   limit", and the slider says "Everyone is full above 999,999".
 - A typed number counts once you press Enter, leave the field or nudge it, and a limit also does when

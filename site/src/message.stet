@@ -17,8 +17,8 @@ pub fn link_fragment(plan: Plan) -> Text {
 
 pub fn read_fragment(fragment: Str) -> Plan? {
   bytes = try codec.from_base64(try fragment.strip_prefix(link_prefix))
-  WrittenPlan { limit, services } = try json.try_decode<WrittenPlan>(try bytes.utf8())
-  if has_distinct_names(services) { Plan { limit, services } } else { none }
+  written = try json.try_decode<WrittenPlan>(try bytes.utf8())
+  if has_distinct_names(written.services) { written.mended() } else { none }
 }
 
 pub fn summary(plan: Plan) -> Text {

@@ -20,7 +20,21 @@ fn is_disruptive(char: Char) -> Bool {
 
 // A plain name can be seen, and leaves the text around it alone.
 pub fn is_plain(name: Str) -> Bool {
-  not as_read(name).is_empty() and not name.chars.any(is_disruptive)
+  name.chars.any(char => not char.is_space() and not unicode.is_default_ignorable(char))
+    and not name.chars.any(is_disruptive)
+}
+
+pub type PlainName = Name where is_plain(it)
+
+// A tab or a line break becomes a space, and other disruptive characters are dropped. This is none
+// if what's left is too long, or can't be seen.
+pub fn made_plain(text: Str) -> PlainName? {
+  var kept = ""
+  for char in text.chars {
+    if not is_disruptive(char) { kept.push_char(char) } else if char.is_space() { kept.push(' ') }
+  }
+
+  PlainName.of(unicode.trim(kept))
 }
 
 pub fn has_distinct_names(services: [Service]) -> Bool {
@@ -29,26 +43,32 @@ pub fn has_distinct_names(services: [Service]) -> Bool {
   Set.of(services.map(service => as_read(service.name))).size == services.size
 }
 
-// A second "Api" becomes "Api 2", or "Api 3" if some service is already called that.
+// Makes each name plain, and different from the others. A second "Api" becomes "Api 2", or "Api 3"
+// if some service is already called that.
 pub fn named_apart(services: [Service]) -> List<Service> {
   claim result.all_distinct(service => as_read(service.name))
+  claim result.all(service => is_plain(service.name))
   claim result.size == services.size and every at in 0..services.size {
     result[at] == Service { ..services[at], name: result[at].name }
   }
 
-  claim if has_distinct_names(services) { result == services }
+  claim if has_distinct_names(services) and services.all(it => is_plain(it.name)) {
+    result == services
+  }
 
   given = Set.of(services.map(service => as_read(service.name)))
-  if given.size == services.size { return services }
+  if given.size == services.size and services.all(it => is_plain(it.name)) { return services }
 
   var kept = List<Service>(), taken = Set<Text>()
   for service in services {
-    invariant every other in kept { taken.has(as_read(other.name)) }
+    invariant every other in kept { taken.has(as_read(other.name)) and is_plain(other.name) }
 
-    var name = copy service.name, number = 1
-    while taken.has(as_read(name)) or (number > 1 and given.has(as_read(name))) {
+    own = as_read(service.name)
+    stem = made_plain(service.name) else numbered("Service", kept.size + 1)
+    var name = copy stem, number = 1
+    while taken.has(as_read(name)) or (as_read(name) != own and given.has(as_read(name))) {
       number += 1
-      name = numbered(service.name, number)
+      name = numbered(stem, number)
     }
 
     _ = taken.add(as_read(name))
@@ -58,7 +78,7 @@ pub fn named_apart(services: [Service]) -> List<Service> {
   kept
 }
 
-fn numbered(name: Str, number: Int) -> Name {
+pub fn numbered(name: Str, number: Int) -> PlainName {
   ending = " {number}"
   name.first_chars(max_name_length - ending.size) + ending
 }

@@ -28,3 +28,13 @@ type SomeNames = List<Name> where it.size <= 8
 test "any names can be told apart, though each comes twice" (names: SomeNames) {
   expect Set.of(after_naming(names + names)).size == 2 * names.size
 }
+
+test "a name is made plain, and then gives way to one that always was" {
+  expect after_naming(["My\tApi", "Web\u{202e}", "A\u{2028}B\u{2067}"]) == ["My Api", "Web", "A B"]
+  expect after_naming(["Api\u{1}", "Api", "\u{ad}"]) == ["Api 2", "Api", "Service 3"]
+}
+
+test "a name in any script is plain as it stands" {
+  name = each("קופה", "می\u{200c}خرم", "支付", "👩\u{200d}💻", "Café #1")
+  expect made_plain(name) == some(name)
+}

@@ -1,7 +1,7 @@
 // Everything that the administrator enters, and the ways in which she can change it.
 import json { Json }
-import ./names { as_read, has_distinct_names, is_plain, named_apart }
-import ./service { Count, Limit, Name, Service }
+import ./names { PlainName, as_read, has_distinct_names, is_plain, named_apart, numbered }
+import ./service { Count, Limit, Service }
 
 // This makes each function here prove that it keeps a Plan's `where`.
 must only panic explicitly
@@ -11,12 +11,12 @@ pub data Plan { limit: Limit, services: List<Service> }
     and has_distinct_names(services)
     and services.all(service => is_plain(service.name))
 
-// A plan as it's written in a save or a link. An old save may have two services with one name.
+// A plan as it's written in a save or a link. Its names may not be plain or distinct.
 pub data WrittenPlan { limit: Limit, services: List<Service> } where has_distinct_ids(services)
 
 pub WrittenPlan is Json
 
-pub type Setting = name(Name) | instances(Count) | minimum(Count) | wanted(Count)
+pub type Setting = name(PlainName) | instances(Count) | minimum(Count) | wanted(Count)
 
 // Between them, these show each of the things that can cap a share.
 pub const written_sample = WrittenPlan {
@@ -38,7 +38,7 @@ fn has_distinct_ids(services: [Service]) -> Bool {
 
 pub fn Plan.written(self) -> WrittenPlan { WrittenPlan { limit: @limit, services: @services } }
 
-// This renames a service whose name is taken, rather than lose someone's plan.
+// This renames a service whose name is taken or isn't plain, rather than lose someone's plan.
 pub fn WrittenPlan.mended(self) -> Plan { Plan { limit: @limit, services: named_apart(@services) } }
 
 pub fn Plan.find(self, id: Int) -> Service? { @services.first_where(service => service.id == id) }
@@ -53,9 +53,13 @@ pub fn Plan.owner_of(self, name: Str) -> Int? {
 pub fn Plan.add(edit self) -> Int {
   var id = 0, number = @services.size + 1
   while @find(id) is not none { id += 1 }
-  while @owner_of("Service {number}") is not none { number += 1 }
+  var name = numbered("Service", number)
+  while @owner_of(name) is not none {
+    number += 1
+    name = numbered("Service", number)
+  }
 
-  @services.push(Service { id, name: "Service {number}", instances: 2, minimum: 1, wanted: 10 })
+  @services.push(Service { id, name, instances: 2, minimum: 1, wanted: 10 })
   id
 }
 

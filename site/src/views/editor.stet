@@ -1,10 +1,10 @@
 // The sheet in which one service is adjusted. It grows upward from the bottom of the screen, with
 // the controls last, so they stay under the thumb while the sentences above them change length.
-import unicode
 import widgets/dialog
 import widgets/toasts
+import ../names { made_plain }
 import ../plan { Plan, Setting }
-import ../service { Name, Service, max_count, max_name_length }
+import ../service { Service, max_count, max_name_length }
 import ../share { Share }
 import ../state
 import ../wording
@@ -103,7 +103,7 @@ view NameField(service: Service) {
 
   fn rename(text: Str) {
     @shown = "{service.name}"
-    name = Name.of(unicode.trim(text)) else {
+    name = made_plain(text) else {
       toasts.show("A name needs 1 to {max_name_length} characters.", kind: :error)
       return
     }
