@@ -20,6 +20,9 @@ const enter = (label, text) => ({ find: `input[aria-label="${label}"]`, enter: t
 const limit = (text) => enter("Connection limit", text);
 const follow = (plan) => ({ find: "main", fragment: `plan=${btoa(JSON.stringify(plan))}` });
 const adjust = (name) => click(`[aria-label="Adjust ${name}"]`);
+const rename = (from, to) =>
+  [adjust(from), enter("Name", to), click("#done"), see(".page:not(:has(.editor))")];
+const rightToLeft = [...rename("Checkout", "קופה"), ...rename("Search", "Search\u202e")];
 
 // Each has a name, how many large numbers it shows, and the steps that lead to it from the sample.
 const screens = [
@@ -27,6 +30,8 @@ const screens = [
   ["everyone full", 5, [limit("640"), see(".full")]],
   ["a shortfall", 0, [limit("100"), see(".shortfall")]],
   ["the sheet", 6, [adjust("Storefront"), enter("Instances", "4"), see(".effect")]],
+  ["right to left", 6, [...rightToLeft, adjust("Storefront"), enter("Instances", "4"), see(".effect")]],
+  ["right to left, and short", 0, [...rightToLeft, limit("100"), see(".shortfall")]],
   ["9999", 6, [limit("999999"), adjust("Reports"), enter("Would like", "9999"), see(".size.long")]],
   ["a refusal", 5, [limit("lots"), see(".toast")]],
   ["a copy", 5, [click(".sending .primary"), see(".toast[data-kind=success]")]],
@@ -48,12 +53,13 @@ function contrast(ink, paper) {
   return Math.max(ratio, 1 / ratio);
 }
 
-function* faultsOf({ kind, size, weight, ink, paper, isPlain, fits }) {
+function* faultsOf({ kind, size, weight, ink, paper, isPlain, isInOrder, fits }) {
   const ratio = contrast(ink, paper);
   if (!isPlain) yield "is on a picture or under a filter, so its contrast can't be measured";
   if (ratio < leastContrast) yield `has a contrast of ${ratio.toFixed(2)}`;
   if (size < leastPixels[kind]) yield `is only ${size} pixels high`;
   if (kind === "number" && weight < 700) yield "isn't bold";
+  if (!isInOrder) yield "has its figures drawn out of order";
   if (kind !== "other" && !fits) yield "is cut off";
 }
 

@@ -29,16 +29,31 @@ export function measureTexts(screenWidth) {
     return [...pixel.getImageData(0, 0, 1, 1).data.slice(0, 3)];
   }
 
+  function textNodes(element) {
+    return [...element.childNodes].filter((node) => node.nodeType === Node.TEXT_NODE);
+  }
+
   function ownText(element) {
     if (element.matches("input:not([type=range])")) return element.value;
-    const texts = [...element.childNodes].filter((node) => node.nodeType === Node.TEXT_NODE);
-    return texts.map((node) => node.data).join("").trim();
+    return textNodes(element).map((node) => node.data).join("").trim();
   }
 
   function kindOf(element) {
     if (element.matches(".size strong")) return "number";
     return element.matches(".reason, .no-size") ? "sentence" : "other";
   }
+
+  // Gives the place where each digit is drawn, in the order that they're written.
+  function digitBoxes(element) {
+    return textNodes(element).flatMap((node) => [...node.data.matchAll(/\d/g)].map(({ index }) => {
+      const range = new Range();
+      range.setStart(node, index);
+      range.setEnd(node, index + 1);
+      return range.getBoundingClientRect();
+    }));
+  }
+
+  const isAfter = (box, earlier) => box.top > earlier.top + 1 || box.left > earlier.left;
 
   function measure(element) {
     const layers = [];
@@ -60,6 +75,7 @@ export function measureTexts(screenWidth) {
       paper,
       ink: paint(style.color, opacity),
       isPlain: layers.every((layer) => layer.backgroundImage === "none" && layer.filter === "none"),
+      isInOrder: digitBoxes(element).every((box, at, all) => at === 0 || isAfter(box, all[at - 1])),
       fits: left >= 0 && right <= screenWidth && element.scrollWidth <= element.clientWidth + 1,
     };
   }
