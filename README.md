@@ -82,9 +82,10 @@ a plan is built without a proof, as after a move.
   the screen after every step and the summary after every tenth.
 - **Nothing is saved over.** A tab that slept through another's save ends up like one that heard it,
   after each kind of change.
-- **Sunlight.** On eleven screens, in light and dark mode, [a script](test/sunlight.mjs) finds each
+- **Sunlight.** On thirteen screens, in light and dark mode, [a script](test/sunlight.mjs) finds each
   pool size bold and at least 40 pixels high, its sentence at least 16, and all text at least 13, with
-  a contrast of 7 to 1. That leaves out disabled buttons, icons and drawings.
+  a contrast of 7 to 1. That leaves out disabled buttons, icons and drawings. Figures are drawn in
+  order, even beside a right-to-left name.
 - **A thumb.** Every control is at least 44 pixels each way. On an upright phone, those that adjust a
   number are in the lower half of the screen, and work by touch. The page fits a phone, and a button
   in the sheet stays still while the result changes. A scroll that starts on a control changes nothing.

@@ -109,7 +109,7 @@ fn effect(plan: Plan, services: [Service], adjusted: Int) -> List<Text> {
   var moves = List<Text>()
   for at, service in services {
     if at != adjusted and before[at] != after[at] {
-      moves.push("{service.name} {before[at]} → {after[at]}")
+      moves.push("{service.name} from {before[at]} to {after[at]}")
     }
   }
 

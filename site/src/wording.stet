@@ -86,7 +86,9 @@ pub fn effect_on_others(id: Int, before: [Share], after: [Share]) -> Text? {
   moves = after.filter_map(share => {
     was = try before.first_where(earlier => earlier.service.id == share.service.id)
     if share.service.id == id or was.per_instance == share.per_instance { return none }
-    "{share.service.name} {was.per_instance} → {share.per_instance}"
+
+    // Without a word between them, a right-to-left name would turn the figures round.
+    "{share.service.name} from {was.per_instance} to {share.per_instance}"
   })
 
   if moves.is_empty() { none } else { "This also moves {moves.join(", ")}." }

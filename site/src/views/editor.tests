@@ -11,7 +11,9 @@ test "scaling a service down gives the others more, and the sheet says who moved
   expect tab.count(css(".effect")) == 0
   enter(tab, "Instances", "4")
   expect tab.texts(css(".editor .size strong")) == ["16"]
-  expect tab.is_visible("This also moves Checkout 11 → 15, Search 11 → 16, Reports 14 → 16.")
+  expect tab.is_visible(
+    "This also moves Checkout from 11 to 15, Search from 11 to 16, Reports from 14 to 16."
+  )
   tab.click("Done")
   expect sizes(tab) == "15 16 16 5 16" and tab.count(css(".editor")) == 0
 }
