@@ -97,6 +97,17 @@ test "nobody is promised a limit that's too high to enter" {
   expect tab.texts(css(".outlook")) == ["Gets 50 at a limit of 999,900"]
 }
 
+test "a promised limit can be entered as it's written" {
+  tab = open_plan(Plan { limit: 999, services: services_of([(100, 1, 9)]) })
+  expect tab.texts(css(".outlook")) == ["Gets 5 at a limit of 1,000"]
+  enter(tab, "Connection limit", "1,000")
+  expect sizes(tab) == "5"
+}
+
+test "with no services, the slider doesn't offer a limit of 0" {
+  expect open_plan(Plan { limit: 400, services: [] }).texts(css(".marks small")) == []
+}
+
 test "the highest limit itself can be promised" {
   tab = open_plan(Plan { limit: 999_998, services: services_of([(9_999, 50, 50), (1, 1, 99)]) })
   expect tab.texts(css(".outlook")) == ["Gets 99 at a limit of 999,999"]
