@@ -3,7 +3,7 @@ import json
 import test_tabs { BrowserTab, css, open_tab, wait }
 import ./audit { audit_screen, audit_summary }
 import ./by_hand
-import ./helpers { Amount, Outline, amount_of, least_limit }
+import ./helpers { Amount, Outline, amount_of, least_limit, services_of }
 import ./page_helpers { enter, open_plan }
 import ./plan { Plan, WrittenPlan, sample }
 import ./service { Service }
@@ -162,4 +162,14 @@ test "in any field, a typed number isn't taken for an entered one, and a nudge g
   tab.fire_event("{button} {label}", "click")
   expect tab.value(label) == "{21 + step}" and not tab.is_visible("Not entered")
   audit_screen(tab, saved_plan(tab))
+}
+
+test "every limit that the page names can be entered as it's written" {
+  rows: List<(Int, Int, Int)> = each([], [(1, 1, 1)], [(100, 1, 9)], [(9_999, 1, 9_999), (1, 1, 9)])
+  tab = open_plan(Plan { limit: each(1, 999, 500_000), services: services_of(rows) })
+  for phrase in tab.texts(css(".marks small, .outlook, .shortfall button")) {
+    written = phrase.cut_last(' ').1 else panic("{phrase} names no limit")
+    enter(tab, "Connection limit", written)
+    expect saved_plan(tab).limit.with_commas() == written
+  }
 }
