@@ -67,7 +67,7 @@ test "it does so too on a phone that leaves the focus in the field" {
 
 test "an entry that isn't a limit is turned down" {
   tab = open_tab("/")
-  enter(tab, "Connection limit", each("", "0", "-5", "2.5", "lots", "1000000"))
+  enter(tab, "Connection limit", each("", "0", "-5", "2.5", "2,5", "400,", "lots", "1000000"))
   expect tab.is_visible("“Connection limit” stays at 400. Use a whole number from 1 to 999999.")
   expect tab.value("Connection limit") == "400" and sizes(tab) == "11 10 11 5 14"
 }

@@ -43,8 +43,10 @@ pub view LimitControl() {
     </div>
     <Slider for_minimums={@for_minimums} for_everything={@for_everything}/>
     <p class="marks">
-      <Mark label="Minimums fit" needed={@for_minimums}/>
-      <Mark label="Everyone is full" needed={@for_everything}/>
+      if not state.current.services.is_empty() {
+        <Mark label="Minimums fit" needed={@for_minimums}/>
+        <Mark label="Everyone is full" needed={@for_everything}/>
+      }
     </p>
   </section>
 }

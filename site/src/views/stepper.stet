@@ -68,7 +68,9 @@ pub view Stepper(label: Str, hint: Str, number: Int, least: Int, most: Int, on.c
   </div>
 }
 
+// Commas may only be where the page would write them, so "2,5" isn't read as 25.
 fn number_in(text: Str, least: Int, most: Int) -> Int? {
-  number = try text.trim().to_int()
+  number = try text.trim().replace(",", "").to_int()
+  if text.has(',') and text.trim() != number.with_commas() { return none }
   if least <= number <= most { number } else { none }
 }
