@@ -16,12 +16,14 @@ test "the plan is still there after a reload" {
   expect sizes(tab) == "19 16 18 6 20"
 }
 
-test "a damaged save gives way to the sample" {
+test "a damaged save gives way to the sample, and the page says so" {
   tab = open_tab("/")
   enter(tab, "Connection limit", "640")
   tab.store(:local, "plan", (tab.stored(:local, "plan") else "").replace("640", "-1"))
   tab.reload()
   expect tab.value("Connection limit") == "400"
+  wait(1m)
+  expect tab.is_visible("Your saved plan is damaged, so the page has started from the sample.")
 }
 
 test "an old save with two services of one name is kept, and the second gets a number" {

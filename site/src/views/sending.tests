@@ -1,5 +1,5 @@
 import codec
-import test_tabs { open_tab }
+import test_tabs { open_tab, wait }
 import ../helpers { two_apis }
 import ../page_helpers { enter, sizes }
 
@@ -48,6 +48,14 @@ test "a link that was cut short says so" {
   tab = open_tab(roomy_link()[..100])
   expect tab.is_visible("That link is damaged, so this isn't the plan that was sent.")
   expect tab.value("Connection limit") == "400"
+}
+
+test "that's no longer said once the whole link has been opened" {
+  tab = open_tab(roomy_link()[..100])
+  tab.visit(roomy_link())
+  wait(1s)
+  expect tab.value("Connection limit") == "640"
+  expect not tab.is_visible("That link is damaged, so this isn't the plan that was sent.")
 }
 
 test "a link opens only if its services have different names" {
