@@ -1,10 +1,11 @@
 // Whatever the administrator does, the screen and the summary keep the rules after every step.
+import codec
 import json
-import test_tabs { BrowserTab, css, open_tab, wait }
+import test_tabs { BrowserTab, css, open_blank_tab, open_tab, wait }
 import ./audit { audit_screen, audit_summary }
 import ./by_hand
-import ./helpers { Amount, Outline, amount_of, least_limit, services_of }
-import ./page_helpers { enter, open_plan }
+import ./helpers { Amount, Outline, amount_of, least_limit, services_of, two_apis }
+import ./page_helpers { enter, open_plan, sizes }
 import ./plan { Plan, WrittenPlan, sample }
 import ./service { Service }
 
@@ -172,4 +173,31 @@ test "every limit that the page names can be entered as it's written" {
     enter(tab, "Connection limit", written)
     expect saved_plan(tab).limit.with_commas() == written
   }
+}
+
+type Arrival = saved_before | saved_by_another_tab | linked | linked_again
+
+test "the page warns of damage just when it can't show the plan that it was given" {
+  whole = two_apis.replace_first("Api", "Web")
+  text = each(whole, "", "null", whole[..60], whole.replace("40", "0"), whole.replace("9", "0"))
+  tab = open_blank_tab()
+  match each(Arrival.all) {
+    :saved_before => {
+      tab.store(:local, "plan", text)
+      tab.visit("/")
+    }
+    :saved_by_another_tab => {
+      tab.visit("/")
+      tab.store(:local, "plan", text)
+    }
+    :linked => tab.visit("/#plan={codec.base64_url(text)}")
+    :linked_again => {
+      tab.visit("/#plan=cut")
+      tab.visit("/#plan={codec.base64_url(text)}")
+    }
+  }
+
+  wait(1m)
+  expect (sizes(tab) == "5 5") == (text == whole)
+  expect tab.count(css(".toast"), showing: "is damaged") == Int(text != whole)
 }
