@@ -82,7 +82,7 @@ a plan is built without a proof, as after a move.
   the screen after every step and the summary after every tenth.
 - **Nothing is saved over.** A tab that slept through another's save ends up like one that heard it,
   after each kind of change.
-- **Sunlight.** On thirteen screens, in light and dark mode, [a script](test/sunlight.mjs) finds each
+- **Sunlight.** On fourteen screens, in light and dark mode, [a script](test/sunlight.mjs) finds each
   pool size bold and at least 40 pixels high, its sentence at least 16, and all text at least 13, with
   a contrast of 7 to 1. That leaves out disabled buttons, icons and drawings. Figures are drawn in
   order, even beside a right-to-left name.
@@ -106,8 +106,8 @@ a plan is built without a proof, as after a move.
   you scroll with a finger. Until then it's marked "Not entered", and a reload drops it.
 - A finger has to slide to move the slider. A tap on it does nothing, and nor does a scroll.
 - Raising a minimum past what a service would like takes that up too. Nothing lowers a minimum for you.
-- A link asks before it replaces a plan of your own. A damaged link says so, and a damaged save gives
-  way to the sample.
+- A link asks before it replaces a plan of your own. A damaged link says so. So does a damaged save,
+  which gives way to the sample, and is kept in the browser's storage as `plan.unread`.
 - A link in which two services have one name counts as damaged. An old save like that is kept, and its
   second "Api" becomes "Api 2".
 - A change from another tab replaces whatever you've typed in that field and not yet entered.

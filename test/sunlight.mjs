@@ -38,6 +38,7 @@ const screens = [
   ["a removal", 4, [adjust("Mailer"), click(".remove"), see(".toast")]],
   ["a question", 5, [click(".heading button"), see(".confirm-buttons")]],
   ["a link", 5, [limit("640"), follow({ limit: 9, services: [] }), see(".confirm-buttons")]],
+  ["a damaged link", 5, [follow({}), see(".toast")]],
   ["no services", 0, [follow({ limit: 9, services: [] }), see(".pools:not(:has(.pool))")]],
 ];
 

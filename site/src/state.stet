@@ -2,6 +2,7 @@
 import storage
 import extra/sortable { Move }
 import extra/undo { History }
+import widgets/toasts
 import ./allocation { Allocation }
 import ./filling { allocate }
 import ./plan { Plan, Setting, written_sample }
@@ -44,6 +45,13 @@ task catch_up_on_waking {
     await Window.wait_for(["visibilitychange", "pageshow"])
     catch_up()
   }
+}
+
+task warn_of_a_damaged_save {
+  run while @saved.is_unreadable
+
+  warning = "Your saved plan is damaged, so the page has started from the sample."
+  toasts.show(warning, kind: :error, duration: 0s)
 }
 
 pub fn set_limit(limit: Limit) { save(Plan { ..newest(), limit }, subject: :limit) }

@@ -54,6 +54,7 @@ test "every control is large enough for a thumb" {
   expect awkward_controls(tab, ".details") == []
 
   enter(tab, "Connection limit", "lots")
+  tab.visit("/#plan=cut")
   expect awkward_controls(tab, ".toast") == []
 }
 

@@ -47,17 +47,22 @@ task watch_for_links {
   if not fragment.starts_with(message.link_prefix) { return }
 
   if message.read_fragment(fragment) is some(linked) {
+    warn_of_damage.stop()
     offer(linked)
   } else {
-    toasts.show(
-      "That link is damaged, so this isn't the plan that was sent.",
-      kind: :error,
-      duration: 0s,
-    )
+    warn_of_damage()
   }
 
   // Otherwise a reload would bring the link's numbers back over later changes.
   if Href.on_this_site(address_without_fragment()) is some(address) { router.replace(address) }
+}
+
+// A toast with a button goes when its action is stopped, which a plain one doesn't.
+action warn_of_damage() {
+  restart if running
+
+  warning = "That link is damaged, so this isn't the plan that was sent."
+  _ = await toasts.show_with_button(warning, "OK", kind: :error, duration: 0s)
 }
 
 fn offer(linked: Plan) {
