@@ -84,6 +84,13 @@ fn audit_totals(tab: BrowserTab, plan: Plan, sizes: [Int]) {
   (deployers, shown) = (tab.texts(css(".deployments b")), tab.texts(css(".deployments span")))
   expect List.filled_by(shown.size, at => (deployers[at], shown[at])).sorted() == peaks.sorted()
   expect tab.texts(css(".budget li")) == budget(plan, sizes)
+
+  held = pools.max() else return
+  costliest = as_shown(by_hand.names(plan.services, by_hand.costliest(plan.services, sizes)))
+  expect tab.has_text(
+    css(".deployments p"),
+    "It costs the most for {costliest}, so the plan holds back {held.with_noun("connection")}.",
+  )
 }
 
 fn audit_shortfall(tab: BrowserTab, plan: Plan) {
