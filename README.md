@@ -10,6 +10,20 @@ phone.
     stet test --scripts  # runs the tests, some of which need Chromium
     stet release         # writes the site to site/dist
 
+## Questions for the owner
+
+1. **May connections sit idle while a service wants more?** Please settle this before a release. The
+   brief says that the hungry services split the rest, but the page stops at the first step that
+   doesn't fit. At a limit of 400, a service with 100 instances gets 1, a service with one instance
+   that would like 50 gets 2, and 198 stay spare. Skipping a step that doesn't fit would give it all 50,
+   but raising the limit to 402 would then cut it back to 2.
+2. **Should names that only look alike be refused?** "Search" with a Cyrillic "а" is accepted beside
+   "Search". Stet has no table of such letters, and a ban on mixed alphabets would refuse honest names.
+3. **Should a link open without replacing your plan?** The browser keeps one plan. A link asks first,
+   and Undo brings yours back, but only until a reload.
+4. **Must the last changes outlive a crash?** A browser that's killed can lose up to a minute of them.
+   Stet has storage that wouldn't, but saves would have to move to it, where an older page can't see them.
+
 ## Using it
 
 Set the **connection limit** to what the services may use between them, leaving out any connections
@@ -25,7 +39,7 @@ until they have what they would like or the next step doesn't fit.
 
 The brief leaves the tie-break open. Here, **services with fewer instances go first, and those with
 equally many rise together or not at all.** At the first step that doesn't fit, the rest stays spare,
-even if a small service could have used it for a second step. That can leave connections idle, but
+even if a service further back in line could have used it. That can leave connections idle, but
 nobody runs ahead, no name is favored, and a higher limit never shrinks a pool.
 
 ### Proved
@@ -63,7 +77,8 @@ link, never leaves two services with one id or one name, nor a name that's invis
 line break or a direction override in it.
 
 **The proofs stop at values.** They don't cover putting those into words, drawing them, or passing the
-right plan to the proved functions. Which names count as the same, or as plain, is only tested, as is
+right plan to the proved functions. Nor do they cover the slider's two marks, or which services are
+named as the costliest to deploy. Which names count as the same, or as plain, is only tested, as is
 that finding a free name ends. So is that each change to a plan does what was asked.
 
 ### Checked at run time

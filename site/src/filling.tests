@@ -31,6 +31,16 @@ test "services with as many instances as each other rise together or not at all"
   expect pool_sizes(services, 52) == some([20, 3, 3])
 }
 
+test "nobody takes a second step while a large service waits, though 198 are spare" {
+  expect pool_sizes(services_of([(100, 1, 5), (1, 1, 50)]), 400) == some([1, 2])
+}
+
+// 15 are spare. The first service's step would take 6, and that of the other eight takes 17.
+test "a larger service waits for a tie of smaller ones, though its own step costs less" {
+  services = services_of([(3, 1, 9)] + List.filled(8, (2, 1, 9)))
+  expect pool_sizes(services, 37) == some(List.filled(9, 1))
+}
+
 test "the minimums have to fit during a deployment too" {
   services = services_of([(4, 5, 9), (1, 2, 9)])
   expect allocate(services, 22) == :short(20)

@@ -24,7 +24,7 @@ pub view Rules() {
         <h3>"Ties go to the fewest instances"</h3>
         <p>
           "When there isn't enough to raise everyone once more, services with fewer instances go "
-          "first, since their step costs less. Those with equally many rise together or not at all. "
+          "first. Those with equally many rise together or not at all, and larger ones wait for them. "
           "Names and places in the list never count."
         </p>
       </li>
