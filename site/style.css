@@ -57,5 +57,6 @@ button.large.primary { border-color: var(--deep); background: var(--deep) }
 .toasts:popover-open { display: flex; flex-direction: column-reverse }
 .toast { width: 100%; border: 2px solid var(--ink); font-size: 1rem; font-weight: 700 }
 .toast button { flex: none; min-width: 2.75rem; min-height: 2.75rem; color: var(--ink) }
+.toast kbd { display: none }
 
 :root:has(:modal) { overflow: hidden }
