@@ -1,4 +1,4 @@
-// The sentences tell services apart by name, so no two may have the same one.
+// The sentences tell services apart by name, so each name has to be plain, and no two the same.
 import unicode
 import ./service { Name, Service, max_name_length }
 
@@ -19,7 +19,7 @@ fn is_disruptive(char: Char) -> Bool {
 }
 
 // A plain name can be seen, and leaves the text around it alone.
-pub fn is_plain(name: Str) -> Bool {
+fn is_plain(name: Str) -> Bool {
   name.chars.any(char => not char.is_space() and not unicode.is_default_ignorable(char))
     and not name.chars.any(is_disruptive)
 }
@@ -37,6 +37,8 @@ pub fn made_plain(text: Str) -> PlainName? {
   PlainName.of(unicode.trim(kept))
 }
 
+pub fn has_plain_names(services: [Service]) -> Bool { services.all(it => is_plain(it.name)) }
+
 pub fn has_distinct_names(services: [Service]) -> Bool {
   claim result == services.all_distinct(service => as_read(service.name))
 
@@ -47,17 +49,17 @@ pub fn has_distinct_names(services: [Service]) -> Bool {
 // if some service is already called that.
 pub fn named_apart(services: [Service]) -> List<Service> {
   claim result.all_distinct(service => as_read(service.name))
-  claim result.all(service => is_plain(service.name))
+  claim has_plain_names(result)
   claim result.size == services.size and every at in 0..services.size {
     result[at] == Service { ..services[at], name: result[at].name }
   }
 
-  claim if has_distinct_names(services) and services.all(it => is_plain(it.name)) {
+  claim if has_distinct_names(services) and has_plain_names(services) {
     result == services
   }
 
   given = Set.of(services.map(service => as_read(service.name)))
-  if given.size == services.size and services.all(it => is_plain(it.name)) { return services }
+  if given.size == services.size and has_plain_names(services) { return services }
 
   var kept = List<Service>(), taken = Set<Text>()
   for service in services {

@@ -1,17 +1,15 @@
 // Everything that the administrator enters, and the ways in which she can change it.
 import json { Json }
-import ./names { PlainName, as_read, has_distinct_names, is_plain, named_apart, numbered }
+import ./names { PlainName, as_read, has_distinct_names, has_plain_names, named_apart, numbered }
 import ./service { Count, Limit, Service }
 
 // This makes each function here prove that it keeps a Plan's `where`.
 must only panic explicitly
 
 pub data Plan { limit: Limit, services: List<Service> }
-  where has_distinct_ids(services)
-    and has_distinct_names(services)
-    and services.all(service => is_plain(service.name))
+  where has_distinct_ids(services) and has_distinct_names(services) and has_plain_names(services)
 
-// A plan as it's written in a save or a link. Its names may not be plain or distinct.
+// A plan as it's written in a save or a link. Its names needn't be plain or distinct.
 pub data WrittenPlan { limit: Limit, services: List<Service> } where has_distinct_ids(services)
 
 pub WrittenPlan is Json
