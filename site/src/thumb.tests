@@ -143,6 +143,14 @@ test "a scroll changes nothing, whichever control it starts on" {
   }
 }
 
+test "a finger that wobbles on the slider, or scrolls slowly, isn't sliding it" {
+  tab = open_phone(390, 844)
+  for (right, down) in [(3.0, 0.0), (-5.0, 2.0), (4.0, -30.0)] {
+    swipe(tab, "body", tab.bounding_box("Slide the connection limit"), right, down)
+    expect tab.value("Connection limit") == "400"
+  }
+}
+
 test "a mouse or a key still moves the slider at once, even after a touch" {
   tab = open_phone(390, 844)
   slider = "Slide the connection limit"
