@@ -18,7 +18,8 @@ phone.
    that would like 50 gets 2, and 198 stay spare. Skipping a step that doesn't fit would give it all 50,
    but raising the limit to 402 would then cut it back to 2.
 2. **Should names that only look alike be refused?** "Search" with a Cyrillic "а" is accepted beside
-   "Search". Stet has no table of such letters, and a ban on mixed alphabets would refuse honest names.
+   "Search", and so is a name of blank Braille cells. Stet has no table of such characters, and a ban on
+   mixed alphabets would refuse honest names.
 3. **Should a link open without replacing your plan?** The browser keeps one plan. A link asks first,
    and Undo brings yours back, but only until a reload.
 4. **Must the last changes outlive a crash?** A browser that's killed can lose up to a minute of them.
@@ -95,8 +96,8 @@ a plan is built without a proof, as after a move.
   to fit every deployment and match the model, and during a shortfall there may be none anywhere.
   It runs on generated plans, on generated changes in two tabs, and during random use, where it reads
   the screen after every step and the summary after every tenth.
-- **Nothing is saved over.** A tab that slept through another's save ends up like one that heard it,
-  after each kind of change.
+- **A sleeping tab.** One that missed another's save ends up like one that heard it, after each kind of
+  change. If two tabs save within a few milliseconds, one change can still be lost.
 - **Sunlight.** On fourteen screens, in light and dark mode, [a script](test/sunlight.mjs) finds each
   pool size bold and at least 40 pixels high, its sentence at least 16, and all text at least 13, with
   a contrast of 7 to 1. That leaves out disabled buttons, icons and drawings. Figures are drawn in
@@ -126,6 +127,7 @@ a plan is built without a proof, as after a move.
 - A link in which two services have one name counts as damaged. An old save like that is kept, and its
   second "Api" becomes "Api 2".
 - A change from another tab replaces whatever you've typed in that field and not yet entered.
+- There's no cap on the number of services, but the page grows slow beyond a few hundred.
 - The page stays light in dark mode, since that's easier to read in the sun.
 
 It uses Stet's look, dialog, toasts, icons, sortable and undo. It leaves extra/data_table, since the
