@@ -9,8 +9,10 @@ pub fn audit_screen(tab: BrowserTab, plan: Plan) {
   expect tab.texts(css(".pool h3")) == plan.services.map(service => as_shown(service.name))
   expect tab.texts(css(".asked")) == plan.services.map(asked)
   full = by_hand.peak(plan.services, plan.services.map(service => Int(service.wanted)))
-  marks: List<Text> =
-    ["Minimums fit {mark(least_limit(plan.services))}", "Everyone is full {mark(full)}"]
+  marks: List<Text> = [
+    "Minimums fit {mark(least_limit(plan.services))}",
+    "Everyone is full {mark(full)}",
+  ]
   expect tab.texts(css(".marks small")) == (if plan.services.is_empty() { [] } else { marks })
 
   audit_fields(tab, plan)

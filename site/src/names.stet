@@ -54,9 +54,7 @@ pub fn named_apart(services: [Service]) -> List<Service> {
     result[at] == Service { ..services[at], name: result[at].name }
   }
 
-  claim if has_distinct_names(services) and has_plain_names(services) {
-    result == services
-  }
+  claim if has_distinct_names(services) and has_plain_names(services) { result == services }
 
   given = Set.of(services.map(service => as_read(service.name)))
   if given.size == services.size and has_plain_names(services) { return services }
