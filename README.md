@@ -10,21 +10,6 @@ phone.
     stet test --scripts  # runs the tests, some of which need Chromium
     stet release         # writes the site to site/dist
 
-## Questions for the owner
-
-1. **May connections sit idle while a service wants more?** Please settle this before a release. The
-   brief says that the hungry services split the rest, but the page stops at the first step that
-   doesn't fit. At a limit of 400, a service with 100 instances gets 1, a service with one instance
-   that would like 50 gets 2, and 198 stay spare. Skipping a step that doesn't fit would give it all 50,
-   but raising the limit to 402 would then cut it back to 2.
-2. **Should names that only look alike be refused?** "Search" with a Cyrillic "а" is accepted beside
-   "Search", and so is a name of blank Braille cells. Stet has no table of such characters, and a ban on
-   mixed alphabets would refuse honest names.
-3. **Should a link open without replacing your plan?** The browser keeps one plan. A link asks first,
-   and Undo brings yours back, but only until a reload.
-4. **Must the last changes outlive a crash?** A browser that's killed can lose up to a minute of them.
-   Stet has storage that wouldn't, but saves would have to move to it, where an older page can't see them.
-
 ## Using it
 
 Set the **connection limit** to what the services may use between them, leaving out any connections
@@ -42,6 +27,17 @@ The brief leaves the tie-break open. Here, **services with fewer instances go fi
 equally many rise together or not at all.** At the first step that doesn't fit, the rest stays spare,
 even if a service further back in line could have used it. That can leave connections idle, but
 nobody runs ahead, no name is favored, and a higher limit never shrinks a pool.
+
+**The rollout** has one step for each service whose share differs from what it runs today. In a
+*redeploy*, old and new instances overlap, so it peaks at everything in pools plus the service's new
+total. That may reach the limit, but not pass it. A *restart* needs no room, but leaves the service
+short-handed, or down if it has one instance, so it's a last resort, and only for a cut.
+
+The rollout has the fewest restarts that any safe order allows. Among such choices, it takes the one
+whose restarts free the most, and then the one whose names come first. Restarts go first, led by the
+one that frees the most. Then come the other cuts, and then the rises, each by smallest new total.
+Ties go by name. There are no steps during a shortfall, or while any "Runs today" is blank. Today's
+sizes change nobody's share, and reordering the services changes no step.
 
 ### Proved
 
@@ -108,12 +104,25 @@ a plan is built without a proof, as after a move.
 - **By examples:** the heights of the vessels and the widths of the bars, refused entries, moving
   services, Redo, damaged saves, and links.
 
+## The owner's decisions
+
+- **Connections may sit idle,** since a higher limit must never shrink a pool. At a limit of 400, a
+  service with 100 instances gets 1, a service with one instance that would like 50 gets 2, and 198
+  stay spare.
+- **Look-alike names count as different,** such as "Search" and the same with a Cyrillic "а".
+- **A link replaces the one plan, after asking.** Undo brings yours back, but only until a reload.
+- **A crash may lose the last changes,** up to a minute of them.
+- The tie-break, the shortfall's deployment room, the ranges, the handling of duplicate names, and the
+  sunlight and thumb sizes all stand as they're given here. Those sizes cover the rollout too.
+
 ## Smaller decisions
 
 - The deployment's room counts toward a shortfall, so minimums that fit only while nobody deploys get
   no allocation. Two deployments at once aren't covered.
 - The limit is from 1 to 999,999, and a service's numbers are from 1 to 9,999. A name has 1 to 40
   characters, and no two are the same, ignoring case, extra spaces and invisible characters.
+- "Runs today" is from 0 to 9,999, whatever the service needs or would like. It can be cleared, and is
+  blank in a new service, and in a save or a link from before it was added.
 - Wherever a name comes from, a tab or a line break in it becomes a space, and other control characters
   and direction overrides are dropped. An invisible name in a save or a link becomes "Service 3".
 - The page never offers a limit that it would refuse. A card then says "Stays at 50 even at the highest
