@@ -8,6 +8,7 @@ import ./service { Service }
 pub fn audit_screen(tab: BrowserTab, plan: Plan) {
   expect tab.texts(css(".pool h3")) == plan.services.map(service => as_shown(service.name))
   expect tab.texts(css(".asked")) == plan.services.map(asked)
+  expect tab.texts(css(".pool .today")) == plan.services.map(runs_today)
   full = by_hand.peak(plan.services, plan.services.map(service => Int(service.wanted)))
   marks: List<Text> = [
     "Minimums fit {mark(least_limit(plan.services))}",
@@ -30,16 +31,17 @@ pub fn audit_screen(tab: BrowserTab, plan: Plan) {
 
 // A field shows the number that the results are for, or else says that it doesn't.
 fn audit_fields(tab: BrowserTab, plan: Plan) {
-  var fields: List<(Text, Int)> = [("Connection limit", plan.limit)]
+  var fields: List<(Text, Text)> = [("Connection limit", "{plan.limit}")]
   if open_place(tab, plan) is some(open) {
     service = plan.services[open]
-    fields.push(("Instances", service.instances))
-    fields.push(("Needs at least", service.minimum))
-    fields.push(("Would like", service.wanted))
+    fields.push(("Instances", "{service.instances}"))
+    fields.push(("Needs at least", "{service.minimum}"))
+    fields.push(("Would like", "{service.wanted}"))
+    fields.push(("Runs today", service.today.map(size => "{size}") else ""))
   }
 
   expect tab.texts(css(".stepper small")).map(hint => hint == "Not entered")
-    == fields.map(((label, number)) => tab.value(label) != "{number}")
+    == fields.map(((label, entry)) => tab.value(label) != entry)
 }
 
 // Gives the position of the service whose sheet is open.
@@ -112,8 +114,8 @@ fn audit_shortfall(tab: BrowserTab, plan: Plan) {
 
   // Every digit on the page is in a part that was read back above, or in a notice about an entry or
   // a move. So there's no pool size anywhere, even in a view that's added later.
-  accounted_for =
-    ".pool h3, .asked, .marks small, .shortfall > *, .no-size, .toast, .pools [aria-live]"
+  accounted_for = ".pool h3, .asked, .pool .today, .marks small, .shortfall > *, .no-size, "
+    + ".toast, .pools [aria-live]"
   expect digits_in(tab, "body") == digits_in(tab, accounted_for)
   expect tab.count(css(".vessel, .bar")) == 0
 }
@@ -163,6 +165,11 @@ fn budget(plan: Plan, sizes: [Int]) -> List<Text> {
 fn asked(service: Service) -> Text {
   "{service.instances.with_noun("instance")} · needs {service.minimum.with_commas()} · "
     + "would like {service.wanted.with_commas()}"
+}
+
+fn runs_today(service: Service) -> Text {
+  size = service.today else return "Runs today: blank"
+  "Runs today: {size.with_commas()} per instance"
 }
 
 fn mark(needed: Int) -> Text {

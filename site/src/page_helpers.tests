@@ -19,3 +19,8 @@ pub fn percent_of(tab: BrowserTab, selector: Str) -> Int {
   number = (style.cut('%').0.cut(':').1 else "").trim().to_float() else panic("can't read {style}")
   number.round().to_int_clamped(-1000, 1000)
 }
+
+// What each card says that its service runs today.
+pub fn todays(tab: BrowserTab) -> Text {
+  tab.texts(css(".pool .today b")).join(" ").replace(" per instance", "")
+}

@@ -1,7 +1,7 @@
 // Everything that the administrator enters, and the ways in which she can change it.
 import json { Json }
 import ./names { PlainName, as_read, has_distinct_names, has_plain_names, named_apart, numbered }
-import ./service { Count, Limit, Service }
+import ./service { Count, Limit, Service, Today }
 
 // This makes each function here prove that it keeps a Plan's `where`.
 must only panic explicitly
@@ -14,17 +14,22 @@ pub data WrittenPlan { limit: Limit, services: List<Service> } where has_distinc
 
 pub WrittenPlan is Json
 
-pub type Setting = name(PlainName) | instances(Count) | minimum(Count) | wanted(Count)
+pub type Setting =
+  | name(PlainName)
+  | instances(Count)
+  | minimum(Count)
+  | wanted(Count)
+  | today(Today?)
 
 // Between them, these show each of the things that can cap a share.
 pub const written_sample = WrittenPlan {
   limit: 400,
   services: [
-    Service { id: 0, name: "Checkout", instances: 8, minimum: 4, wanted: 20 },
-    Service { id: 1, name: "Storefront", instances: 12, minimum: 2, wanted: 16 },
-    Service { id: 2, name: "Search", instances: 3, minimum: 2, wanted: 18 },
-    Service { id: 3, name: "Mailer", instances: 4, minimum: 1, wanted: 5 },
-    Service { id: 4, name: "Reports", instances: 1, minimum: 14, wanted: 22 },
+    Service { id: 0, name: "Checkout", instances: 8, minimum: 4, wanted: 20, today: 15 },
+    Service { id: 1, name: "Storefront", instances: 12, minimum: 2, wanted: 16, today: 20 },
+    Service { id: 2, name: "Search", instances: 3, minimum: 2, wanted: 18, today: 8 },
+    Service { id: 3, name: "Mailer", instances: 4, minimum: 1, wanted: 5, today: 5 },
+    Service { id: 4, name: "Reports", instances: 1, minimum: 14, wanted: 22, today: 22 },
   ],
 }
 
@@ -74,5 +79,6 @@ pub fn Plan.adjust(edit self, id: Int, setting: Setting) {
     :instances(instances) => Service { ..service, instances }
     :minimum(minimum) => service.with_minimum(minimum)
     :wanted(wanted) => service.with_wanted(wanted)
+    :today(today) => Service { ..service, today }
   }
 }

@@ -52,6 +52,8 @@ test "a plan reads back from JSON, unless it has been damaged" {
     (`"limit":400`, `"limit":0`),
     (`"instances":8`, `"instances":0`),
     (`"minimum":4`, `"minimum":21`),
+    (`"today":15`, `"today":-1`),
+    (`"today":15`, `"today":10000`),
     (`"Search"`, `" "`),
   ] {
     expect json.try_decode<WrittenPlan>(text.replace(good, bad)) is none

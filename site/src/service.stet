@@ -14,11 +14,21 @@ pub type Limit = Int where 1 <= it <= max_limit
 // A number of instances, or of connections for one instance.
 pub type Count = Int where 1 <= it <= max_count
 
+// The pool size that each instance runs with now. It's 0 for a service that isn't running yet.
+pub type Today = Int where 0 <= it <= max_count
+
 pub type Name = Text where not it.is_blank() and it.char_count() <= max_name_length
 
 // `minimum` is the least that one instance can run on, and `wanted` is what it would like.
-pub data Service { key id: Int, name: Name, instances: Count, minimum: Count, wanted: Count }
-  where minimum <= wanted
+// `today` is none while it's blank, as it is in a save or a link from before it was added.
+pub data Service {
+  key id: Int,
+  name: Name,
+  instances: Count,
+  minimum: Count,
+  wanted: Count,
+  today: Today? = none,
+} where minimum <= wanted
 
 pub Service is Json
 

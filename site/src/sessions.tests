@@ -53,6 +53,7 @@ table Field | label: Str {
   instances | "Instances"
   minimum   | "Needs at least"
   wanted    | "Would like"
+  today     | "Runs today"
 }
 
 // The limit is counted from what the minimums need, so that many steps start or end a shortfall.
@@ -100,6 +101,7 @@ fn with_entry(service: Service, field: Field, entry: Int) -> Service {
     :instances => Service { ..service, instances: entry }
     :minimum => Service { ..service, minimum: entry, wanted: max(entry, service.wanted) }
     :wanted => if entry < service.minimum { service } else { Service { ..service, wanted: entry } }
+    :today => Service { ..service, today: entry }
   }
 }
 
@@ -155,7 +157,7 @@ test "a sheet reports just what its own changes moved, whatever another tab does
 // The click is fired, so that it leaves the focus where it is.
 test "in any field, a typed number isn't taken for an entered one, and a nudge goes on from it" {
   tab = open_tab("/")
-  label = each("Connection limit", "Instances", "Needs at least", "Would like")
+  label = each("Connection limit", "Instances", "Needs at least", "Would like", "Runs today")
   (button, step) = each(("Increase", 1), ("Decrease", -1))
   if label != "Connection limit" { tab.click("Adjust Reports") }
   tab.type(label, "21")

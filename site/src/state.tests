@@ -1,8 +1,9 @@
+import codec
 import json
 import test_tabs { BrowserTab, css, open_blank_tab, open_tab, wait }
 import ./helpers { two_apis }
 import ./message { link_fragment }
-import ./page_helpers { enter, sizes }
+import ./page_helpers { enter, sizes, todays }
 import ./plan { sample }
 
 with test_tabs
@@ -32,6 +33,15 @@ test "an old save with two services of one name is kept, and the second gets a n
   tab.visit("/")
   expect tab.texts(css(".pool h3")) == ["Api", "Api 2"] and sizes(tab) == "5 5"
   expect tab.value("Connection limit") == "40"
+}
+
+test "a save or a link from before the rollout opens as it did, with nothing for today" {
+  older = two_apis.replace_first("Api", "Web")
+  tab = open_blank_tab()
+  is_saved = each(true, false)
+  if is_saved { tab.store(:local, "plan", older) }
+  tab.visit(if is_saved { "/" } else { "/#plan={codec.base64_url(older)}" })
+  expect sizes(tab) == "5 5" and todays(tab) == "blank blank" and tab.count(css(".toast")) == 0
 }
 
 test "a run of taps is one step to undo, and a pause starts another" {

@@ -85,9 +85,13 @@ test "every number can be adjusted by touch, in the lower half of an upright pho
 
   tab.tap("Adjust Mailer")
   expect is_within_reach(tab, ".editor .controls", width, height)
-  for label in ["Instances", "Needs at least", "Would like"] { tab.tap("Increase {label}") }
+  for label in ["Instances", "Needs at least", "Would like", "Runs today"] {
+    tab.tap("Increase {label}")
+  }
+
   tab.tap("Done")
   expect tab.texts(css(".asked"))[3] == "5 instances · needs 2 · would like 6"
+  expect tab.texts(css(".pool .today"))[3] == "Runs today: 6 per instance"
 
   // The page has scrolled down to Mailer by now.
   expect is_within_reach(tab, ".limit", width, height)

@@ -151,5 +151,15 @@ view Numbers(service: Service) {
       most={max_count}
       on.change={adjust(service.id, :wanted(value))}
     />
+    <Stepper
+      label="Runs today"
+      hint="Per instance"
+      number={service.today}
+      least={0}
+      most={max_count}
+      is_optional
+      on.change={adjust(service.id, :today(value))}
+      on.clear={adjust(service.id, :today(none))}
+    />
   </div>
 }

@@ -1,5 +1,5 @@
 import test_tabs { css, open_tab }
-import ../page_helpers { enter, percent_of, sizes }
+import ../page_helpers { enter, percent_of, sizes, todays }
 
 with test_tabs
 
@@ -108,4 +108,36 @@ test "a pasted name can't be unseen, pass for another, or turn its sentences bac
   tab.click("Adjust Mailer")
   enter(tab, "Name", each("\u{ad}", "Search\u{1}", "Mailer\u{202e}"))
   expect tab.value("Name") == "Mailer" and tab.texts(css(".pool h3"))[3] == "Mailer"
+}
+
+test "what runs today can be outside what a service needs and likes, and moves no share" {
+  tab = open_tab("/")
+  expect todays(tab) == "15 20 8 5 22"
+  tab.click("Adjust Search")
+  (entry, button) = each(("0", "Decrease"), ("9,999", "Increase"))
+  enter(tab, "Runs today", entry)
+  expect todays(tab) == "15 20 {entry} 5 22" and tab.is_disabled("{button} Runs today")
+  expect sizes(tab) == "11 10 11 5 14" and tab.count(css(".effect")) == 0
+}
+
+test "what runs today can be cleared, which is saved and can be undone" {
+  tab = open_tab("/")
+  tab.click("Adjust Search")
+  tab.type("Runs today", each("", " "))
+  tab.click("Done")
+  expect todays(open_tab("/")) == "15 20 blank 5 22" and tab.count(css(".toast")) == 0
+  tab.click("Undo")
+  expect todays(tab) == "15 20 8 5 22"
+}
+
+test "what runs today is blank in a new service, and is nudged up from there to 0" {
+  tab = open_tab("/")
+  tab.click("Add a service")
+  expect tab.value("Runs today") == "" and tab.is_disabled("Decrease Runs today")
+  enter(tab, "Runs today", each("-1", "10000", "lots"))
+  expect tab.is_visible("“Runs today” stays blank. Use a whole number from 0 to 9999.")
+  tab.click("Increase Runs today")
+  expect todays(tab) == "15 20 8 5 22 0"
+  enter(tab, "Runs today", "-1")
+  expect tab.is_visible("“Runs today” stays at 0. Use a whole number from 0 to 9999.")
 }

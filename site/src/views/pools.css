@@ -47,7 +47,8 @@ header {
 }
 
 h3 { font-size: 1.35rem }
-.asked { font-size: 1rem }
+.asked, .today { display: block; font-size: 1rem }
+.today b { color: var(--ink) }
 header button { flex: none }
 button.add { border-style: dashed }
 

@@ -59,6 +59,12 @@ view Pool(service: Service) {
       "{wording.instances(service.instances)} · needs {service.minimum.with_commas()} · "
       "would like {service.wanted.with_commas()}"
     </small>
+    <small class="today">
+      "Runs today: "
+      <b>
+        if service.today is some(size) { "{size.with_commas()} per instance" } else { "blank" }
+      </b>
+    </small>
     <Result id={service.id}/>
   </article>
 }

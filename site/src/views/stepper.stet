@@ -2,20 +2,34 @@ import icons { Icon }
 import widgets/toasts
 
 // A whole number to nudge with a thumb, or to type. What's typed counts once the field is left, so
-// that the "4" on the way to "400" changes nothing.
-pub view Stepper(label: Str, hint: Str, number: Int, least: Int, most: Int, on.change: Int) {
-  var shown = "{number}"
+// that the "4" on the way to "400" changes nothing. Emptying the field clears an optional number.
+pub view Stepper(
+  label: Str,
+  hint: Str,
+  number: Int?,
+  least: Int,
+  most: Int,
+  is_optional: Bool = false,
+  on.change: Int,
+  on.clear,
+) {
+  var shown = written(number)
 
   // Some phones leave the focus in the field when a button is tapped, so it may not be entered yet.
-  live nudged_from = number_in(@shown, least, most) else number
+  live in_field = if clears(@shown) { none } else { number_in(@shown, least, most) else number }
+
+  // A blank counts as just below the least.
+  live nudged_from = @in_field else (least - 1)
 
   // If the number changes meanwhile, as it can from another tab, that replaces what's been typed.
   // Otherwise the field would show one number, and the results would be for another.
   task follow_the_number {
     restart on number
 
-    @shown = "{number}"
+    @shown = written(number)
   }
+
+  fn clears(text: Str) -> Bool { is_optional and text.is_blank() }
 
   fn set(chosen: Int) {
     @shown = "{chosen}"
@@ -25,10 +39,14 @@ pub view Stepper(label: Str, hint: Str, number: Int, least: Int, most: Int, on.c
   fn enter(text: Str) {
     if number_in(text, least, most) is some(typed) {
       set(typed)
+    } else if clears(text) {
+      @shown = ""
+      on.clear()
     } else {
-      @shown = "{number}"
+      @shown = written(number)
+      kept = if number is some(entered) { "at {entered}" } else { "blank" }
       toasts.show(
-        "“{label}” stays at {number}. Use a whole number from {least} to {most}.",
+        "“{label}” stays {kept}. Use a whole number from {least} to {most}.",
         kind: :error,
       )
     }
@@ -37,7 +55,7 @@ pub view Stepper(label: Str, hint: Str, number: Int, least: Int, most: Int, on.c
   <div class="stepper">
     <div class="words">
       <strong>{label}</strong>
-      if @shown == "{number}" {
+      if @shown == written(number) {
         <small>{hint}</small>
       } else {
         <small class="pending">"Not entered"</small>
@@ -54,7 +72,7 @@ pub view Stepper(label: Str, hint: Str, number: Int, least: Int, most: Int, on.c
       aria-label={label}
       inputmode="numeric"
       autocomplete="off"
-      class.long={number > 9_999}
+      class.long={written(number).size > 4}
       value={edit @shown}
       on.change={enter(value)}
     />
@@ -67,6 +85,8 @@ pub view Stepper(label: Str, hint: Str, number: Int, least: Int, most: Int, on.c
     </button>
   </div>
 }
+
+fn written(number: Int?) -> Text { number.map(it => "{it}") else "" }
 
 // Commas may only be where the page would write them, so "2,5" isn't read as 25.
 fn number_in(text: Str, least: Int, most: Int) -> Int? {
