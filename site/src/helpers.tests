@@ -73,3 +73,11 @@ pub fn Outline.plan(self) -> Plan {
 pub fn least_limit(services: [Service]) -> Int {
   by_hand.peak(services, by_hand.minimums(services))
 }
+
+// Makes services from (name, instances, share, today). Each needs just what it would like.
+pub fn running(rows: [(Str, Int, Int, Int)]) -> List<Service> {
+  List.filled_by(rows.size, id => {
+    (name, instances, share, today) = rows[id]
+    Service { id, name, instances, minimum: share, wanted: share, today }
+  })
+}

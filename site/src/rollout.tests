@@ -1,0 +1,93 @@
+import ./by_hand
+import ./every_order { Move }
+import ./helpers { least_limit, running, services_of }
+import ./plan { sample }
+
+fn moves(services: [Service], limit: Limit) -> List<Move> {
+  :planned(_, steps) = roll_out(services, limit) else panic("there's no rollout")
+  steps.map(step => {
+    Change { service, from, to } = step.change
+    peak = if step.kind is :redeploy(most) { some(most) } else { none }
+    Move {
+      name: service.name,
+      instances: service.instances,
+      from,
+      to,
+      peak,
+      after: step.pools_after,
+    }
+  })
+}
+
+fn in_brief(services: [Service], limit: Limit) -> List<Text> {
+  moves(services, limit).map(move => match move.peak {
+    some(peak) => "redeploy {move.name} {peak} {move.after}"
+    none => "restart {move.name} {move.after}"
+  })
+}
+
+expect in_brief(sample().services, 400) == [
+  "restart Storefront 306",
+  "redeploy Reports 320 298",
+  "redeploy Checkout 386 266",
+  "redeploy Search 299 275",
+]
+
+expect roll_out(sample().services, 111) == :short(426)
+expect roll_out([], 1) == :planned(0, [])
+
+test "a blank leaves no total and no steps, even during a shortfall" {
+  var plan = sample()
+  plan.adjust(2, :today(none))
+  expect roll_out(plan.services, each(400, 111)) == :unknown([plan.services[2]])
+}
+
+test "a peak may reach the limit, and the cut that frees the most isn't always the one to restart" {
+  services = running([("Api", 10, 10, 11), ("Jobs", 10, 1, 10)])
+  expect in_brief(services, 220) == ["redeploy Jobs 220 120", "redeploy Api 220 110"]
+  expect in_brief(services, 219) == ["restart Api 200", "redeploy Jobs 210 110"]
+}
+
+test "of two restarts that would do, it's the one that frees more, and then the first by name" {
+  var services = running([("Beta", 2, 5, 8), ("alpha", 2, 5, 8), ("New", 1, 4, 0)])
+  var reordered = copy services
+  reordered.swap(0, each(0..3))
+  reordered.swap(1, each(1..3))
+  expect in_brief(reordered, 36)
+    == ["restart alpha 26", "redeploy Beta 36 20", "redeploy New 24 24"]
+
+  services[1].today = 7
+  expect in_brief(services, 36) == ["restart Beta 24", "redeploy alpha 34 20", "redeploy New 24 24"]
+}
+
+test "a lone cut is a restart until there's room to redeploy it" {
+  services = running([("Cron", 1, 10, 11)])
+  expect in_brief(services, 20) == ["restart Cron 10"]
+  expect in_brief(services, 21) == ["redeploy Cron 21 10"]
+}
+
+// Small numbers and little room make ties and restarts common.
+type Few = Int where 1 <= it <= 3
+type Excess = Int where -1 <= it <= 4
+type Room = Int where 0 <= it <= 12
+
+data Pool { initial: Few, instances: Few, share: Few, excess: Excess }
+type Pools = List<Pool> where it.size <= 7
+
+test "the steps are those that trying every order finds" (pools: Pools, room: Room) {
+  services = List.filled_by(pools.size, id => {
+    Pool { initial, instances, share, excess } = pools[id]
+    name = "{["a", "B", "c"][initial - 1]}{id}"
+    Service { id, name, instances, minimum: share, wanted: share, today: share + excess }
+  })
+
+  limit = max(least_limit(services) + room, 1)
+  expected = every_order.rollout(services, by_hand.minimums(services), limit)
+  expect moves(services, limit) == expected and moves(services.reversed(), limit) == expected
+}
+
+// Each cut frees 1 and needs 1, so there's room for the first redeploy after 501 restarts.
+test "a thousand cuts are planned without trying every order" {
+  services = services_of(List.filled(1_000, (1, 1, 1))).map(it => Service { ..it, today: 2 })
+  expect moves(services, 1_500).count(move => move.peak is none) == 501
+}
