@@ -1,6 +1,7 @@
 // Reads back the screen and the summary, and holds them to the rules and to the model's answers.
 import test_tabs { BrowserTab, css }
 import ./by_hand
+import ./every_order { Move }
 import ./helpers { least_limit }
 import ./plan { Plan }
 import ./service { Service }
@@ -17,6 +18,7 @@ pub fn audit_screen(tab: BrowserTab, plan: Plan) {
   expect tab.texts(css(".marks small")) == (if plan.services.is_empty() { [] } else { marks })
 
   audit_fields(tab, plan)
+  audit_rollout(tab, plan)
   if least_limit(plan.services) > plan.limit {
     audit_shortfall(tab, plan)
     return
@@ -97,6 +99,54 @@ fn audit_totals(tab: BrowserTab, plan: Plan, sizes: [Int]) {
   )
 }
 
+fn audit_rollout(tab: BrowserTab, plan: Plan) {
+  var lines = rollout_lines(plan)
+  blank = plan.services.filter(it => it.today is none).map(it => "{it.name}").sorted()
+  if blank.last() is some(last) {
+    others = if blank.size > 1 { "{blank[..blank.size - 1].join(", ")} and " } else { "" }
+    lines.push("“Runs today” is missing for {others}{last}. Fill it in to get the steps.")
+  } else if least_limit(plan.services) > plan.limit {
+    lines.push("There are no steps until the minimums fit.")
+  }
+
+  shown = tab.texts(css(".rollout > p, .rollout .number, .rollout li p"))
+  expect shown.join(" ") == as_shown(lines.join(" "))
+}
+
+// What both the page and the summary should say of the rollout.
+fn rollout_lines(plan: Plan) -> List<Text> {
+  Plan { limit, services } = plan
+  if services.is_empty() { return [] }
+
+  total = every_order.pools_today(services) else return []
+  over = if total > limit {
+    ", which is {(total - limit).with_commas()} over the limit"
+  } else {
+    ""
+  }
+
+  var lines: List<Text> = ["Today's pools can open {total.with_noun("connection")} in all{over}."]
+  shares = by_hand.pool_sizes(services, limit) else return lines
+  moves = every_order.rollout(services, shares, limit)
+  if moves.is_empty() {
+    lines.push("Nothing needs to change: every service already runs its share.")
+  }
+
+  for at, move in moves { lines.push("{at + 1}. {instruction(move)}") }
+
+  lines
+}
+
+fn instruction(move: Move) -> Text {
+  change = "{move.name} from {move.from} to {move.to}"
+  leaving = "leaving {move.after.with_commas()} in pools."
+  match move.peak {
+    some(peak) => "Redeploy {change}, peaking at {peak.with_commas()} and {leaving}"
+    none if move.instances > 1 => "Restart {change}, {leaving}"
+    none => "Restart {change}, {leaving} It has only one instance, so this is an outage."
+  }
+}
+
 fn audit_shortfall(tab: BrowserTab, plan: Plan) {
   needed = least_limit(plan.services)
   missing = (needed - plan.limit).with_noun("connection")
@@ -115,7 +165,7 @@ fn audit_shortfall(tab: BrowserTab, plan: Plan) {
   // Every digit on the page is in a part that was read back above, or in a notice about an entry or
   // a move. So there's no pool size anywhere, even in a view that's added later.
   accounted_for = ".pool h3, .asked, .pool .today, .marks small, .shortfall > *, .no-size, "
-    + ".toast, .pools [aria-live]"
+    + ".pools-today, .remark, .toast, .pools [aria-live]"
   expect digits_in(tab, "body") == digits_in(tab, accounted_for)
   expect tab.count(css(".vessel, .bar")) == 0
 }
@@ -127,11 +177,14 @@ pub fn audit_summary(tab: BrowserTab, plan: Plan) {
 
   tab.click("Copy summary")
   summary = tab.copied() else panic("nothing was copied")
+  lines = rollout_lines(plan)
+  rollout = if lines.is_empty() { "" } else { "\n\n{lines.join("\n")}" }
   missing = least_limit(services) - limit
   if missing > 0 {
     expect summary
       == "No pool sizes are safe: the limit is {missing.with_noun("connection")} short. "
         + by_hand.shortfall(services, limit)
+        + rollout
     return
   }
 
@@ -144,7 +197,7 @@ pub fn audit_summary(tab: BrowserTab, plan: Plan) {
 
   expect summary
     == "Of the database's {limit.with_noun("connection")}: {budget(plan, sizes).join(", ")}.\n\n"
-      + "{entries.join("\n\n")}\n\nPlease deploy one service at a time."
+      + "{entries.join("\n\n")}{rollout}\n\nPlease deploy one service at a time."
 }
 
 fn size_in_headline(line: Str) -> Int? {

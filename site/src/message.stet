@@ -5,6 +5,7 @@ import ./allocation { Allocation }
 import ./filling { allocate }
 import ./names { has_distinct_names }
 import ./plan { Plan, WrittenPlan }
+import ./rollout { Step, roll_out }
 import ./share { Share, at_minimum, in_use, reserve }
 import ./wording
 
@@ -24,8 +25,11 @@ pub fn read_fragment(fragment: Str) -> Plan? {
 pub fn summary(plan: Plan) -> Text {
   match allocate(plan.services, plan.limit) {
     :shared(shares) => allocation_summary(Allocation(shares, plan.limit), plan.limit)
+      + rollout_summary(plan)
+      + "\n\nPlease deploy one service at a time."
     :short(missing) => "No pool sizes are safe: the limit is {wording.connections(missing)} short. "
       + wording.shortfall(at_minimum(plan.services), plan.limit)
+      + rollout_summary(plan)
   }
 }
 
@@ -37,10 +41,30 @@ fn allocation_summary(allocation: Allocation, limit: Int) -> Text {
     text.add("\n\n{headline(share)}\n{wording.explanation(allocation, share)}")
   }
 
-  text + "\n\nPlease deploy one service at a time."
+  text
 }
 
 fn headline(share: Share) -> Text {
   "{share.service.name}: {share.per_instance} per instance, "
     + "on {wording.instances(share.service.instances)}."
+}
+
+fn rollout_summary(plan: Plan) -> Text {
+  match roll_out(plan.services, plan.limit) {
+    :unknown(_) => ""
+    :short(pools_today) => "\n\n{wording.pools_today(pools_today, plan.limit)}"
+    :planned(pools_today, steps) => {
+      var text = "\n\n{wording.pools_today(pools_today, plan.limit)}"
+      if steps.is_empty() { text.add("\n{wording.nothing_to_change}") }
+      for at, step in steps { text.add("\n{at + 1}. {instruction(step)}") }
+
+      text
+    }
+  }
+}
+
+fn instruction(step: Step) -> Text {
+  sizes = wording.from_to(step.change.from, step.change.to)
+  text = "{wording.verb(step.kind)} {step.change.service.name} {sizes}, {wording.figures(step)}."
+  if step.is_outage() { "{text} {wording.outage}" } else { text }
 }

@@ -20,6 +20,7 @@ test "a summary of a shortfall offers no pool sizes" {
   expect summary(Plan { ..sample(), limit: 100 })
     == "No pool sizes are safe: the limit is 12 connections short. The minimums take 80 "
       + "connections, and deploying Checkout takes 32 more. That's 112, and the limit is 100."
+      + "\n\nToday's pools can open 426 connections in all, which is 326 over the limit."
 }
 
 test "a plan reads back from its link" (limit: Limit, sketches: List<Sketch>) {

@@ -9,6 +9,8 @@ pub type Kind = restart | redeploy(peak: Int)
 
 pub data Step { change: Change, kind: Kind, pools_after: Int }
 
+pub fn Step.is_outage(self) -> Bool { @kind == :restart and @change.service.instances == 1 }
+
 // `pools_today` is what today's pools can open in all.
 pub type Rollout =
   | unknown(blank: List<Service>)

@@ -6,6 +6,7 @@ import widgets/toasts
 import ./allocation { Allocation }
 import ./filling { allocate }
 import ./plan { Plan, Setting, written_sample }
+import ./rollout { roll_out }
 import ./service { Limit }
 
 // Changes to the limit, or to one service, are undone together if they come within this gap.
@@ -22,6 +23,7 @@ pub live current = @saved.value.mended()
 pub live can_undo = @history.can_undo()
 pub live can_redo = @history.can_redo()
 pub live outcome = allocate(@current.services, @current.limit)
+pub live rollout = roll_out(@current.services, @current.limit)
 
 // This is none if the minimums don't fit, so no view can show an allocation then.
 pub live allocated = if @outcome is :shared(shares) {

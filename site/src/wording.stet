@@ -1,12 +1,13 @@
 // The sentences that explain a result.
 import ./allocation { Allocation, Cap, Turn }
+import ./rollout { Kind, Step }
 import ./service { Service, max_limit }
 import ./share { Share, costliest, in_use, peak, reserve }
 import ./water { limit_for_one_more }
 
 const most_names_listed = 3
 
-// Joins names as in "A, B and C". They're sorted, so that reordering doesn't reword a sentence.
+// The names are sorted, so that reordering doesn't reword a sentence.
 pub fn names_of(shares: [Share]) -> Text {
   var names: List<Text> = shares.map(share => "{share.service.name}").sorted()
   if names.size > most_names_listed {
@@ -14,6 +15,11 @@ pub fn names_of(shares: [Share]) -> Text {
     names.push("{shares.size - names.size} others")
   }
 
+  joined(names)
+}
+
+// Joins names as in "A, B and C".
+fn joined(take names: List<Text>) -> Text {
   last = names.pop() else return "nobody"
   if names.is_empty() { last } else { "{names.join(", ")} and {last}" }
 }
@@ -87,9 +93,39 @@ pub fn effect_on_others(id: Int, before: [Share], after: [Share]) -> Text? {
     was = try before.first_where(earlier => earlier.service.id == share.service.id)
     if share.service.id == id or was.per_instance == share.per_instance { return none }
 
-    // Without a word between them, a right-to-left name would turn the figures round.
-    "{share.service.name} from {was.per_instance} to {share.per_instance}"
+    "{share.service.name} {from_to(was.per_instance, share.per_instance)}"
   })
 
   if moves.is_empty() { none } else { "This also moves {moves.join(", ")}." }
+}
+
+// Without a word between them, a right-to-left name would turn the figures round.
+pub fn from_to(from: Int, to: Int) -> Text { "from {from} to {to}" }
+
+pub const nothing_to_change = "Nothing needs to change: every service already runs its share."
+pub const outage = "It has only one instance, so this is an outage."
+
+// This names every one, since each has to be filled in.
+pub fn blanks(services: [Service]) -> Text {
+  names = joined(services.map(service => "{service.name}").sorted())
+  "“Runs today” is missing for {names}. Fill it in to get the steps."
+}
+
+pub fn pools_today(total: Int, limit: Int) -> Text {
+  start = "Today's pools can open {connections(total)} in all"
+  if total <= limit { return "{start}." }
+  "{start}, which is {(total - limit).with_commas()} over the limit."
+}
+
+pub table verb(kind: Kind) -> Text {
+  :restart     => "Restart"
+  :redeploy(_) => "Redeploy"
+}
+
+pub fn figures(step: Step) -> Text {
+  leaving = "leaving {step.pools_after.with_commas()} in pools"
+  match step.kind {
+    :restart => leaving
+    :redeploy(most) => "peaking at {most.with_commas()} and {leaving}"
+  }
 }

@@ -14,7 +14,9 @@ var offered: Plan? = none
 pub view Sending() {
   <section class="sending">
     <h2>"Tell the teams"</h2>
-    <p>"The summary has every pool size and its reason. The link lets them try the numbers."</p>
+    <p>
+      "The summary has every pool size, its reason and any rollout. The link lets them try the numbers."
+    </p>
     <button class="large primary" on.click={copy_text("summary", message.summary(state.current))}>
       <Icon name={icons.clipboard}/>"Copy summary"
     </button>
