@@ -6,7 +6,7 @@ import { act, measureTexts } from "./sunlight/in_page.mjs";
 
 // This is WCAG's stricter ratio for small text. Here it's asked of large text too.
 const leastContrast = 7;
-const leastPixels = { number: 40, sentence: 16, other: 13 };
+const leastPixels = { number: 40, sentence: 16, rollout: 16, other: 13 };
 
 const phones = [
   { width: 320, scheme: "light" },
@@ -22,6 +22,8 @@ const follow = (plan) => ({ find: "main", fragment: `plan=${btoa(JSON.stringify(
 const adjust = (name) => click(`[aria-label="Adjust ${name}"]`);
 const rename = (from, to) =>
   [adjust(from), enter("Name", to), click("#done"), see(".page:not(:has(.editor))")];
+const cron = (fields) =>
+  ({ limit: 20, services: [{ id: 0, name: "Cron", instances: 1, minimum: 10, wanted: 10, ...fields }] });
 const rightToLeft = [...rename("Checkout", "קופה"), ...rename("Search", "Search\u202e")];
 
 // Each has a name, how many large numbers it shows, and the steps that lead to it from the sample.
@@ -33,6 +35,9 @@ const screens = [
   ["right to left", 6, [...rightToLeft, adjust("Storefront"), enter("Instances", "4"), see(".effect")]],
   ["right to left, and short", 0, [...rightToLeft, limit("100"), see(".shortfall")]],
   ["9999", 6, [limit("999999"), adjust("Reports"), enter("Would like", "9999"), see(".size.long")]],
+  ["an outage", 1, [follow(cron({ today: 11 })), see(".outage")]],
+  ["nothing to change", 1, [follow(cron({ today: 10 })), see(".settled")]],
+  ["a blank for today", 1, [follow(cron({})), see(".remark")]],
   ["a refusal", 5, [limit("lots"), see(".toast")]],
   ["a copy", 5, [click(".sending .primary"), see(".toast[data-kind=success]")]],
   ["a removal", 4, [adjust("Mailer"), click(".remove"), see(".toast")]],

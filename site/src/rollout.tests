@@ -74,16 +74,32 @@ type Room = Int where 0 <= it <= 12
 data Pool { initial: Few, instances: Few, share: Few, excess: Excess }
 type Pools = List<Pool> where it.size <= 7
 
-test "the steps are those that trying every order finds" (pools: Pools, room: Room) {
-  services = List.filled_by(pools.size, id => {
+fn services_for(pools: [Pool]) -> List<Service> {
+  List.filled_by(pools.size, id => {
     Pool { initial, instances, share, excess } = pools[id]
     name = "{["a", "B", "c"][initial - 1]}{id}"
     Service { id, name, instances, minimum: share, wanted: share, today: share + excess }
   })
+}
 
+test "the steps are those that trying every order finds" (pools: Pools, room: Room) {
+  services = services_for(pools)
   limit = max(least_limit(services) + room, 1)
   expected = every_order.rollout(services, by_hand.minimums(services), limit)
   expect moves(services, limit) == expected and moves(services.reversed(), limit) == expected
+}
+
+test "taking the first step leaves the rest as they were" (pools: List<Pool>, room: Room) {
+  var services = services_for(pools)
+  limit = max(least_limit(services) + room, 1)
+  at_first = moves(services, limit)
+  for at, move in at_first {
+    for edit service in services {
+      if service.name == move.name { service.today = move.to }
+    }
+
+    expect moves(services, limit) == at_first[at + 1..]
+  }
 }
 
 // Each cut frees 1 and needs 1, so there's room for the first redeploy after 501 restarts.

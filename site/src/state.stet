@@ -4,6 +4,7 @@ import extra/sortable { Move }
 import extra/undo { History }
 import widgets/toasts
 import ./allocation { Allocation }
+import ./change { Change }
 import ./filling { allocate }
 import ./plan { Plan, Setting, written_sample }
 import ./rollout { roll_out }
@@ -62,6 +63,16 @@ pub fn adjust(id: Int, setting: Setting) {
   var next = newest()
   next.adjust(id, setting)
   save(next, subject: :service(id))
+}
+
+// Returns false if `change` is no longer the first step. Each mark is undone by itself.
+pub fn mark_done(change: Change) -> Bool {
+  var next = newest()
+  if not (@rollout is :planned(_, [first, ..]) and first.change == change) { return false }
+
+  next.adjust(change.service.id, :today(change.to))
+  save(next)
+  true
 }
 
 pub fn add_service() -> Int {

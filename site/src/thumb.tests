@@ -119,6 +119,25 @@ test "a second tap on Done lands on the slider, and leaves the limit alone" {
   expect tab.value("Connection limit") == "400"
 }
 
+test "a double tap on Mark done marks one step, and presses nothing else" {
+  (width, height) = each((320, 568), (390, 844))
+  tab = open_phone(width, height)
+  for left in reverse 0..4 {
+    tab.hover("Mark done")  // This scrolls to it.
+    button = tab.bounding_box("Mark done")
+    for _ in 0..2 {
+      frame = tab.bounding_box(css("body"))
+      (x, y) = (button.x + button.width / 2.0, button.y + button.height / 2.0)
+      tab.finger_down(css("body"), x - frame.x, y - frame.y)
+      tab.finger_up()
+      wait(200ms)
+    }
+
+    wait(1s)
+    expect tab.count(css(".step")) == left and tab.count(css(".toast, dialog")) == 0
+  }
+}
+
 // Puts a finger on a control of `part`, off its middle, and moves it that far.
 fn swipe(tab: BrowserTab, part: Str, control: BoundingBox, right: F64, down: F64) {
   frame = tab.bounding_box(css(part))

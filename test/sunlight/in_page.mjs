@@ -40,6 +40,7 @@ export function measureTexts(screenWidth) {
 
   function kindOf(element) {
     if (element.matches(".size strong")) return "number";
+    if (element.closest(".rollout")) return "rollout";
     return element.matches(".reason, .no-size") ? "sentence" : "other";
   }
 

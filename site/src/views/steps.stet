@@ -1,10 +1,27 @@
 // The rollout: what today's pools can open, and the steps from there to the shares.
+import icons { Icon }
+import widgets/toasts
+import ../change { Change }
 import ../rollout { Step }
 import ../state
 import ../wording
 
+// The next step's button comes up under the thumb, so it's off for longer than a double tap takes.
+const double_tap_gap = 600ms
+
+action mark_done(change: Change) {
+  skip if running
+
+  if not state.mark_done(change) {
+    toasts.show("The steps have just changed, so nothing was marked.", kind: :error)
+  }
+
+  await next_draw()
+  await sleep(double_tap_gap)
+}
+
 pub view Steps() {
-  <section class="rollout">
+  <section class="rollout" aria-label="The rollout" tabindex="-1">
     <h2>"The rollout"</h2>
     match state.rollout {
       :unknown(blank) => <p class="remark">{wording.blanks(blank)}</p>
@@ -45,7 +62,20 @@ view Instruction(number: Int, step: Step) {
       ", {wording.figures(step)}."
     </p>
     if step.is_outage() { <p class="outage">{wording.outage}</p> }
+    if number == 1 { <MarkDone change={step.change}/> }
   </li>
+}
+
+// A press can itself enter a typed limit. The key keeps it from marking a size that wasn't shown.
+view MarkDone(change: Change) {
+  <button
+    key="{change.from} {change.to}"
+    class="large primary"
+    disabled={mark_done.running}
+    on.click={mark_done(change)}
+  >
+    <Icon name={icons.check}/>"Mark done"
+  </button>
 }
 
 view Method() {

@@ -1,8 +1,9 @@
-import test_tabs { BrowserTab, css, open_tab }
+import json
+import test_tabs { BrowserTab, css, open_tab, wait }
 import ../audit { audit_screen, audit_summary }
 import ../helpers { running, services_of }
-import ../page_helpers { enter, open_plan, sizes }
-import ../plan { Plan }
+import ../page_helpers { enter, open_plan, sizes, todays }
+import ../plan { Plan, sample }
 
 with test_tabs
 
@@ -72,4 +73,76 @@ test "the figures hold at the far end of the range, and exactly at the limit" {
   tab = open_plan(plan)
   audit_screen(tab, plan)
   audit_summary(tab, plan)
+}
+
+fn mark_first(tab: BrowserTab) {
+  tab.click("Mark done")
+  wait(700ms)
+}
+
+test "marking the first step leaves the rest, also after a reload and in a link" {
+  tab = open_tab("/")
+  expect tab.count(css(".rollout button")) == 1
+  expect tab.texts(css(".rollout li:first-child button")) == ["Mark done"]
+  mark_first(tab)
+  expect steps_on(tab) == sample_steps[1..]
+
+  tab.click("Copy link")
+  reader = open_tab("/#{(tab.copied() else "").cut('#').1 else ""}", browser: "phone")
+  tab.reload()
+  for seen in [tab, reader] {
+    expect todays(seen) == "15 10 8 5 22" and steps_on(seen) == sample_steps[1..]
+    expect seen.is_visible("Today's pools can open 306 connections in all.")
+  }
+}
+
+test "after the last mark nothing needs to change, and Undo takes back one mark" {
+  tab = open_tab("/")
+  for _ in 0..4 { mark_first(tab) }
+  expect tab.is_visible("Nothing needs to change: every service already runs its share.")
+  expect todays(tab) == sizes(tab) and summary_of(tab).contains("Nothing needs to change")
+  tab.click("Undo")
+  expect steps_on(tab) == sample_steps[3..]
+}
+
+test "a mark is undone apart from a change to the same service just before or after it" {
+  tab = open_tab("/")
+  nudge: List<Text> = ["Adjust Storefront", "Increase Runs today", "Done"]
+  for label in nudge + ["Mark done"] + nudge { tab.click(label) }
+  for size in [11, 10, 21] {
+    expect todays(tab) == "15 {size} 8 5 22"
+    tab.click("Undo")
+  }
+}
+
+test "the next step can't be marked within half a second" {
+  tab = open_tab("/")
+  tab.click("Mark done")
+  wait(each(0ms, 500ms))
+  expect tab.is_disabled("Mark done")
+  wait(1s)
+  expect steps_on(tab) == sample_steps[1..] and tab.is_enabled("Mark done")
+}
+
+test "a tab that slept through a change to the first step marks nothing" {
+  tab = open_tab("/")
+  var newer = sample()
+  newer.adjust(1, each(:today(10), :today(none), :wanted(9)))
+  text = json.encode(newer.written())
+  tab.store(:local, "plan", text, is_heard: false)
+  mark_first(tab)
+  expect tab.is_visible("The steps have just changed, so nothing was marked.")
+  expect tab.stored(:local, "plan") == some(text)
+  audit_screen(tab, newer)
+}
+
+// At 419, Storefront's share is 11 and not 10. At 401, the step is as it was.
+test "a press that enters a typed limit marks only the size that was shown" {
+  tab = open_tab("/")
+  tab.resize(390, 800)
+  _ = tab.bounding_box("Undo")  // This moves the test to a browser that has a layout.
+  (limit, size) = each(("419", 20), ("401", 10))
+  tab.type("Connection limit", limit)
+  if each(true, false) { tab.tap("Mark done") } else { tab.click("Mark done") }
+  expect todays(tab) == "15 {size} 8 5 22" and not tab.is_visible("Not entered")
 }
