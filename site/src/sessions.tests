@@ -85,7 +85,7 @@ fn take_step(tab: BrowserTab, plan: Plan, step: Step) -> Plan {
       tab.click("Adjust {services[at].name}")
       enter(tab, field.label, "{amount_of(amount)}")
       services[at] = with_entry(services[at], field, amount_of(amount))
-      expect tab.texts(css(".effect")) == effect(plan, services, at)
+      expect tab.texts(css(".effect p, .effect li")) == effect(plan, services, at)
     }
     :remove(place) => {
       tab.click("Adjust {services.remove(Int(place) % services.size).name}")
@@ -116,7 +116,11 @@ fn effect(plan: Plan, services: [Service], adjusted: Int) -> List<Text> {
     }
   }
 
-  if moves.is_empty() { [] } else { ["This also moves {moves.join(", ")}."] }
+  if not moves.is_empty() {
+    moves.insert(0, "This also moves {moves.size.with_noun("service")}:")
+  }
+
+  moves
 }
 
 test "two tabs show the plan that was meant, after any changes and undoing" (session: Session) {
@@ -150,7 +154,7 @@ test "a sheet reports just what its own changes moved, whatever another tab does
   for instances in ["3", "1"] {
     enter(here, "Instances", instances)
     expect here.count(css(".effect")) == 1
-    expect here.texts(css(".effect")) == effect(plan, saved_plan(here).services, 0)
+    expect here.texts(css(".effect p, .effect li")) == effect(plan, saved_plan(here).services, 0)
   }
 }
 

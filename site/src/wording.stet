@@ -87,16 +87,17 @@ pub fn shortfall(minimums: [Share], limit: Int) -> Text {
     + "and the limit is {limit.with_commas()}."
 }
 
+pub data Moved { key id: Int, name: Text, sizes: Text }
+
 // Says whose pool size has moved, apart from the service that's being adjusted.
-pub fn effect_on_others(id: Int, before: [Share], after: [Share]) -> Text? {
-  moves = after.filter_map(share => {
+pub fn effect_on_others(id: Int, before: [Share], after: [Share]) -> List<Moved> {
+  after.filter_map(share => {
     was = try before.first_where(earlier => earlier.service.id == share.service.id)
     if share.service.id == id or was.per_instance == share.per_instance { return none }
 
-    "{share.service.name} {from_to(was.per_instance, share.per_instance)}"
+    sizes = from_to(was.per_instance, share.per_instance)
+    Moved { id: share.service.id, name: share.service.name, sizes }
   })
-
-  if moves.is_empty() { none } else { "This also moves {moves.join(", ")}." }
 }
 
 // Without a word between them, a right-to-left name would turn the figures round.

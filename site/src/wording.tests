@@ -79,7 +79,8 @@ test "the sentences hold at the far end of the range" {
 test "a pool's old and new sizes don't directly follow a Hebrew name" {
   service = Service { id: 1, name: "קופה", instances: 8, minimum: 4, wanted: 20 }
   (before, after) = (Share { service, per_instance: 11 }, Share { service, per_instance: 15 })
-  expect effect_on_others(0, [before], [after]) == some("This also moves קופה from 11 to 15.")
+  expect effect_on_others(0, [before], [after])
+    == [Moved { id: 1, name: "קופה", sizes: "from 11 to 15" }]
 }
 
 fn first_names(count: Size) -> Text {

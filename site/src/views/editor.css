@@ -12,7 +12,21 @@
 .parts, .numbers { display: grid; grid-template-columns: minmax(0, 1fr); gap: 0.5rem }
 .numbers { padding-top: 0.75rem; border-top: 1px solid var(--line) }
 .name { height: 3rem; border: 2px solid var(--ink); font-size: 1.3rem; font-weight: 800 }
-.effect { padding: 0.4rem 0.7rem; border-radius: 0.6rem; background: #fff1c7; font-weight: 700 }
+.effect { padding: 0.4rem 0.7rem; border-radius: 0.6rem; background: #fff1c7 }
+.effect p { font-weight: 700 }
+.effect ul { margin: 0; padding: 0; list-style: none }
+
+.effect li {
+  display: flex;
+  align-items: baseline;
+  justify-content: space-between;
+  gap: 0.75rem;
+  margin: 0;
+  border-top: 1px solid #e3cd8a;
+  overflow-wrap: anywhere;
+}
+
+.effect .sizes { white-space: nowrap }
 
 footer { display: grid; grid-template-columns: 1fr 2fr; gap: 1rem; padding-block: 1rem }
 button.remove { border-color: var(--short); color: var(--short) }

@@ -7,7 +7,7 @@ import ../plan { Plan, Setting }
 import ../service { Service, max_count, max_name_length }
 import ../share { Share }
 import ../state
-import ../wording
+import ../wording { Moved }
 import ./pools { Result }
 import ./stepper { Stepper }
 
@@ -76,9 +76,7 @@ pub view Editor() {
       <div class="parts">
         <NameField key={id} service={service}/>
         <div aria-live="polite"><Result id={id}/></div>
-        if wording.effect_on_others(id, @shares_before, state.shares) is some(effect) {
-          <p class="effect">{effect}</p>
-        }
+        <Effect others={wording.effect_on_others(id, @shares_before, state.shares)}/>
         <div class="controls">
           <Numbers service={service}/>
           <footer>
@@ -89,6 +87,20 @@ pub view Editor() {
       </div>
     </dialog.Sheet>
   }
+}
+
+// The count shows that there's more to scroll to, if the controls cover some of the list.
+view Effect(others: [Moved]) {
+  if others.is_empty() { return }
+
+  <div class="effect">
+    <p>"This also moves {others.size.with_noun("service")}:"</p>
+    <ul>
+      for moved in others {
+        <li><span>{moved.name}</span> " " <span class="sizes">{moved.sizes}</span></li>
+      }
+    </ul>
+  </div>
 }
 
 view NameField(service: Service) {

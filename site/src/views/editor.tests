@@ -1,5 +1,6 @@
 import test_tabs { css, open_tab }
-import ../page_helpers { enter, percent_of, sizes, todays }
+import ../helpers { services_of }
+import ../page_helpers { enter, open_plan, percent_of, sizes, todays }
 
 with test_tabs
 
@@ -11,11 +12,28 @@ test "scaling a service down gives the others more, and the sheet says who moved
   expect tab.count(css(".effect")) == 0
   enter(tab, "Instances", "4")
   expect tab.texts(css(".editor .size strong")) == ["16"]
-  expect tab.is_visible(
-    "This also moves Checkout from 11 to 15, Search from 11 to 16, Reports from 14 to 16."
-  )
+  expect tab.is_visible("This also moves 3 services:")
+  expect tab.texts(css(".effect li"))
+    == ["Checkout from 11 to 15", "Search from 11 to 16", "Reports from 14 to 16"]
   tab.click("Done")
   expect sizes(tab) == "15 16 16 5 16" and tab.count(css(".editor")) == 0
+}
+
+test "with a dozen services, each move has its own row, and its sizes stay on one line" {
+  var services = services_of(List.filled(12, (2, 1, 20)))
+  services[1].name = "W".repeat(40)
+  tab = open_plan(Plan { limit: 240, services })
+  tab.resize(320, 568)
+  tab.click("Adjust A")
+  enter(tab, "Instances", "6")
+  expect tab.texts(css(".effect .sizes")) == List.filled(11, "from 9 to 7")
+  boxes = tab.bounding_boxes(css(".effect .sizes"))
+  for at in 1..boxes.size {
+    expect boxes[at].y > boxes[at - 1].y
+    expect boxes[at].x == boxes[0].x and boxes[at].width == boxes[0].width
+  }
+
+  expect boxes.all(box => box.height < 32.0) and not tab.overflows_horizontally(css(".editor"))
 }
 
 test "a service can't like less than it needs" {
