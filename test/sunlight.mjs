@@ -24,6 +24,11 @@ const rename = (from, to) =>
   [adjust(from), enter("Name", to), click("#done"), see(".page:not(:has(.editor))")];
 const cron = (fields) =>
   ({ limit: 20, services: [{ id: 0, name: "Cron", instances: 1, minimum: 10, wanted: 10, ...fields }] });
+const dozen = {
+  limit: 999_999,
+  services: ["payments-api", "payments-worker", `${"W".repeat(39)}1`, `${"W".repeat(39)}2`, ..."ABCDEFGH"]
+    .map((name, id) => ({ id, name, instances: 2, minimum: 9999, wanted: 9999, today: 5000 })),
+};
 const rightToLeft = [...rename("Checkout", "קופה"), ...rename("Search", "Search\u202e")];
 
 // Each has a name, how many large numbers it shows, and the steps that lead to it from the sample.
@@ -35,6 +40,7 @@ const screens = [
   ["right to left", 6, [...rightToLeft, adjust("Storefront"), enter("Instances", "4"), see(".effect")]],
   ["right to left, and short", 0, [...rightToLeft, limit("100"), see(".shortfall")]],
   ["9999", 6, [limit("999999"), adjust("Reports"), enter("Would like", "9999"), see(".size.long")]],
+  ["a dozen services", 12, [follow(dozen), see(".figure.long")]],
   ["an outage", 1, [follow(cron({ today: 11 })), see(".outage")]],
   ["nothing to change", 1, [follow(cron({ today: 10 })), see(".settled")]],
   ["a blank for today", 1, [follow(cron({})), see(".remark")]],

@@ -11,7 +11,7 @@ figcaption b {
 .level::before { content: ""; width: 1.6rem; border-top: 3px dashed var(--ink) }
 .full { color: var(--met) }
 
-.scroller { overflow-x: auto }
+.scroller { container-type: inline-size; overflow-x: auto; scroll-snap-type: x mandatory }
 
 .rack {
   position: relative;
@@ -35,12 +35,24 @@ figcaption b {
 .vessel {
   display: block;
   padding: 0;
-  flex: 1 0 3.9rem;
-  width: 3.9rem;
+  flex: 1 0 auto;
+  width: calc(min(var(--least-width), 100cqw / var(--in-sight)) - 0.3rem);
   color: var(--deep);
   line-height: 1.2;
   text-align: center;
+  white-space: normal;
 }
+
+.crowded .rack { gap: 0 }
+
+.crowded .vessel {
+  width: calc(100cqw / var(--in-sight));
+  padding-inline: 0.1rem;
+  scroll-snap-align: start;
+}
+
+.more { display: flex }
+.onward { margin-left: auto }
 
 .vessel.met { color: var(--met) }
 .vessel > span { display: block }
@@ -89,15 +101,14 @@ figcaption b {
 
 .figure { font-size: 0.85rem; font-weight: 700 }
 .figure b { font-size: 1.6rem; font-weight: 800 }
+.figure.long b { font-size: 1.3rem }
 
 .name {
-  overflow: hidden;
   color: var(--ink);
   font-size: 0.85rem;
   font-weight: 700;
   letter-spacing: -0.02em;
-  text-overflow: ellipsis;
-  white-space: nowrap;
+  overflow-wrap: anywhere;
 }
 
 .legend { display: flex; flex-wrap: wrap; justify-content: center; gap: 0 0.9rem }
