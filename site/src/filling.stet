@@ -1,5 +1,5 @@
 // Turns a limit and a list of services into their shares, and states the rules that those keep.
-import ./promises { cannot_rise, has_no_complaint, least_during, open_during }
+import ./promises { cannot_rise, differ_only_today, has_no_complaint, least_during, open_during }
 import ./service { Limit, Service, max_services }
 import ./share { Share, at_minimum, peak }
 import ./water { fill_to, highest_fit, limit_for_one_more }
@@ -69,6 +69,21 @@ pub proof fn order_changes_nothing(services: [Service], reordered: [Service], li
     water.height_ignores_order(services, reordered, limit)
     water.filling_ignores_order(services, reordered, highest_fit(services, limit))
   }
+}
+
+pub proof fn today_changes_no_share(services: [Service], others: [Service], limit: Limit) {
+  require services.size <= max_services and differ_only_today(services, others)
+  claim match (allocate(services, limit), allocate(others, limit)) {
+    (:shared(before), :shared(after)) => every i in 0..services.size {
+      before[i].per_instance == after[i].per_instance
+    }
+    (:short(before), :short(after)) => before == after
+    else => false
+  }
+
+  water.filling_ignores_today(services, others, 0)
+  water.peak_follows_totals(at_minimum(services), at_minimum(others))
+  if peak(at_minimum(services)) <= limit { water.height_ignores_today(services, others, limit) }
 }
 
 pub proof fn a_higher_limit_takes_from_nobody(services: [Service], lower: Limit, higher: Limit) {

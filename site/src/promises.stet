@@ -1,6 +1,9 @@
 // What the page promises, in terms that don't depend on how the shares are worked out. None of this
-// is built. The claims in filling.stet and allocation.stet say that the code keeps each promise.
+// is built. The claims in filling.stet, allocation.stet and rollout.stet say that the code keeps
+// each promise.
 import ./allocation { Allocation, Cap, Turn }
+import ./change { Change }
+import ./rollout { Step }
 import ./service { Service }
 import ./share { Share }
 
@@ -104,3 +107,57 @@ pub spec fn stops(turn: Turn, share: Share, allocation: Allocation) -> Bool {
     and allocation.next == some(turn)
     and turn.running + turn.held_back > allocation.spare >= 0
 }
+
+pub spec fn differ_only_today(services: [Service], others: [Service]) -> Bool {
+  others.size == services.size and every i in 0..services.size {
+    others[i] == Service { ..services[i], today: others[i].today }
+  }
+}
+
+// What a change adds to the pools, which is negative for a cut.
+pub spec fn growth(change: Change) -> Int {
+  change.service.instances * change.to - change.service.instances * change.from
+}
+
+// What's in the pools once these steps have been taken.
+pub spec fn in_pools(at_first: Int, taken: [Step]) -> Int {
+  at_first + taken.sum(step => growth(step.change))
+}
+
+// There's just one step for each service that doesn't run its share, from what it runs to that
+// share.
+pub spec fn reaches(shares: [Share], steps: [Step]) -> Bool {
+  needed = shares
+    .filter(share => share.service.today != some(share.per_instance))
+    .map(share => Change {
+      service: share.service,
+      from: share.service.today else 0,
+      to: share.per_instance,
+    })
+
+  is_permutation(steps.map(step => step.change), needed)
+}
+
+// No redeploy passes the limit, and every restart is a cut. This ignores the steps' own figures.
+pub spec fn is_safe(steps: [Step], at_first: Int, limit: Int) -> Bool {
+  every at in 0..steps.size {
+    Change { service, from, to } = steps[at].change
+    if steps[at].kind is :restart {
+      to < from
+    } else {
+      in_pools(at_first, steps[..at]) + service.instances * to <= limit
+    }
+  }
+}
+
+// Each step gives just what's in the pools after it, and each redeploy its true peak.
+pub spec fn has_true_figures(steps: [Step], at_first: Int) -> Bool {
+  every at in 0..steps.size {
+    Step { change, kind, pools_after } = steps[at]
+    before = in_pools(at_first, steps[..at])
+    pools_after == before + growth(change)
+      and if kind is :redeploy(peak) { peak == before + change.service.instances * change.to }
+  }
+}
+
+pub spec fn restart_count(steps: [Step]) -> Int { steps.count(step => step.kind is :restart) }

@@ -4,7 +4,7 @@
 // of each level raises the services that have one instance, the second those that have two, and so
 // on. That's the tie-breaking rule. It also makes a share depend only on the water's height and the
 // service's own numbers, so neither a name nor a place in the list can matter.
-import ./promises { cannot_rise, total_if_raised }
+import ./promises { cannot_rise, differ_only_today, total_if_raised }
 import ./service { Limit, Service, max_count, max_services }
 import ./share { Share, at_minimum, in_use, peak }
 
@@ -165,5 +165,33 @@ pub proof fn height_ignores_order(services: [Service], reordered: [Service], lim
   filling_ignores_order(services, reordered, before)
   filling_ignores_order(services, reordered, after)
   nothing_higher_fits(reordered, before, limit)
+  nothing_higher_fits(services, after, limit)
+}
+
+pub proof fn peak_follows_totals(shares: [Share], others: [Share]) {
+  require shares.size <= max_services and others.size == shares.size
+  require every i in 0..shares.size { shares[i].total() == others[i].total() }
+  claim peak(shares) == peak(others)
+
+  prove shares.map(share => share.total()) == others.map(share => share.total())
+  prove in_use(shares) == in_use(others)
+}
+
+pub proof fn filling_ignores_today(services: [Service], others: [Service], height: Height) {
+  require services.size <= max_services and differ_only_today(services, others)
+  claim peak(fill_to(services, height)) == peak(fill_to(others, height))
+
+  peak_follows_totals(fill_to(services, height), fill_to(others, height))
+}
+
+pub proof fn height_ignores_today(services: [Service], others: [Service], limit: Limit) {
+  require services.size <= max_services and differ_only_today(services, others)
+  require fits(services, 0, limit) and fits(others, 0, limit)
+  claim highest_fit(services, limit) == highest_fit(others, limit)
+
+  (before, after) = (highest_fit(services, limit), highest_fit(others, limit))
+  filling_ignores_today(services, others, before)
+  filling_ignores_today(services, others, after)
+  nothing_higher_fits(others, before, limit)
   nothing_higher_fits(services, after, limit)
 }
