@@ -1,9 +1,8 @@
 // A pool that has to change size, and the order in which such changes are made.
-import ./names { as_read }
 import ./service { Count, Service, Today }
 
-// Both sizes are per instance.
-pub data Change { service: Service, from: Today, to: Count }
+// Both sizes are per instance. `name_key` is the service's name as it's read, which breaks ties.
+pub data Change { service: Service, from: Today, to: Count, name_key: Text }
 
 pub fn Change.is_cut(self) -> Bool { @to < @from }
 
@@ -13,10 +12,6 @@ pub fn Change.new_total(self) -> Int { @service.instances * @to }
 // This is negative for a rise.
 pub fn Change.freed(self) -> Int { @service.instances * @from - @new_total() }
 
-pub fn restart_order(change: Change) -> (Int, Text) {
-  (-change.freed(), as_read(change.service.name))
-}
+pub fn restart_order(change: Change) -> (Int, Text) { (-change.freed(), change.name_key) }
 
-pub fn redeploy_order(change: Change) -> (Int, Text) {
-  (change.new_total(), as_read(change.service.name))
-}
+pub fn redeploy_order(change: Change) -> (Int, Text) { (change.new_total(), change.name_key) }

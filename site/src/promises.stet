@@ -3,6 +3,7 @@
 // each promise.
 import ./allocation { Allocation, Cap, Turn }
 import ./change { Change }
+import ./names { as_read }
 import ./rollout { Step }
 import ./service { Service }
 import ./share { Share }
@@ -114,6 +115,10 @@ pub spec fn differ_only_today(services: [Service], others: [Service]) -> Bool {
   }
 }
 
+pub spec fn open_today(services: [Service]) -> Int {
+  services.sum(service => service.instances * (service.today else 0))
+}
+
 // What a change adds to the pools, which is negative for a cut.
 pub spec fn growth(change: Change) -> Int {
   change.service.instances * change.to - change.service.instances * change.from
@@ -124,24 +129,27 @@ pub spec fn in_pools(at_first: Int, taken: [Step]) -> Int {
   at_first + taken.sum(step => growth(step.change))
 }
 
-// There's just one step for each service that doesn't run its share, from what it runs to that
-// share.
-pub spec fn reaches(shares: [Share], steps: [Step]) -> Bool {
-  needed = shares
-    .filter(share => share.service.today != some(share.per_instance))
+// Each service that doesn't run its share has to go from what it runs to that share.
+pub spec fn changes_needed(shares: [Share]) -> [Change] {
+  shares
     .map(share => Change {
       service: share.service,
       from: share.service.today else 0,
       to: share.per_instance,
+      name_key: as_read(share.service.name),
     })
+    .filter(change => change.from != change.to)
+}
 
-  is_permutation(steps.map(step => step.change), needed)
+// There's one step for each of those changes, and no other step.
+pub spec fn reaches(shares: [Share], steps: [Step]) -> Bool {
+  is_permutation(steps.map(step => step.change), changes_needed(shares))
 }
 
 // No redeploy passes the limit, and every restart is a cut. This ignores the steps' own figures.
 pub spec fn is_safe(steps: [Step], at_first: Int, limit: Int) -> Bool {
   every at in 0..steps.size {
-    Change { service, from, to } = steps[at].change
+    Change { service, from, to, .. } = steps[at].change
     if steps[at].kind is :restart {
       to < from
     } else {

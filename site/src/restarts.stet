@@ -5,14 +5,52 @@
 // starts with the last cut, and works toward the first. Whenever one doesn't fit, a single restart
 // is enough, and restarting the cut that frees the most leaves the most room for the earlier ones.
 import ./change { Change, restart_order }
+import ./service { max_services }
+
+part proofs/restarts
 
 pub data Choice { restarted: List<Change>, redeployed: List<Change> }
 
+pub spec fn freed_by(cuts: [Change]) -> Int { cuts.sum(cut => cut.freed()) }
+
+// What's freed by the cuts whose new total is at least `total`.
+pub spec fn freed_from(cuts: [Change], total: Int) -> Int {
+  cuts.sum(cut => if cut.new_total() >= total { cut.freed() } else { 0 })
+}
+
+// These can all be redeployed, smallest first, if every other cut is restarted.
+pub spec fn all_fit(cuts: [Change], room: Int) -> Bool {
+  every cut in cuts { freed_from(cuts, cut.new_total()) + cut.new_total() <= room }
+}
+
+// `chosen` is some way to pick the redeploys from among `cuts`.
+pub spec fn is_an_option(chosen: [Change], cuts: [Change], room: Int) -> Bool {
+  chosen.all_distinct(cut => cut) and chosen.all(cut => cuts.has(cut)) and all_fit(chosen, room)
+}
+
 // `cuts` are in the order of their new totals, and `room` is what's free once they're all made.
 pub fn choose_restarts(cuts: [Change], room: Int) -> Choice {
+  proved require cuts.size <= max_services and every cut in cuts { cut.freed() > 0 }
+  proved require every j in 0..cuts.size {
+    every i in 0..j { cuts[i].new_total() <= cuts[j].new_total() }
+  }
+
+  claim is_permutation(result.restarted + result.redeployed, cuts)
+  claim all_fit(result.redeployed, room)
+  claim every other: [Change] {
+    if is_an_option(other, cuts, room) { other.size <= result.redeployed.size }
+  }
+
   // `redeployed` is kept in order, so that its last is the next to be restarted.
   var restarted = List<Change>(), redeployed = List<Change>(), yet_to_free = 0
-  for cut in reverse cuts {
+  for at, cut in reverse cuts {
+    invariant is_permutation(restarted + redeployed, cuts[at..])
+    invariant yet_to_free == freed_by(redeployed) and frees_more_and_more(redeployed)
+    invariant redeployed.is_empty() or at == 0 or yet_to_free + cuts[at - 1].new_total() <= room
+    invariant all_fit(redeployed, room)
+    invariant is_unbeaten(redeployed, cuts[at..], room)
+
+    spec before = redeployed
     place = redeployed.partition_point(other => restart_order(cut) < restart_order(other))
     redeployed.insert(place, cut)
     yet_to_free += cut.freed()
@@ -21,6 +59,11 @@ pub fn choose_restarts(cuts: [Change], room: Int) -> Choice {
       yet_to_free -= largest.freed()
       restarted.push(largest)
     }
+
+    prove redeployed == after_a_turn(before, place, cut, room)
+    proof a_turn_keeps_order(before, place, cut, room)
+    proof a_turn_keeps_the_fit(before, place, cut, room)
+    proof a_turn_stays_unbeaten(before, place, cuts[at..], room)
   }
 
   Choice { restarted, redeployed }

@@ -1,9 +1,15 @@
 // Plans the steps that take the pools from today's sizes to their shares.
 import ./change { Change, redeploy_order, restart_order }
 import ./filling { allocate }
-import ./restarts { choose_restarts }
-import ./service { Limit, Service }
+import ./names { as_read }
+import ./promises {
+  changes_needed, growth, has_true_figures, in_pools, is_safe, open_today, reaches, restart_count,
+}
+import ./restarts { all_fit, choose_restarts, freed_by, freed_from, is_an_option }
+import ./service { Limit, Service, max_services }
 import ./share { Share }
+
+part proofs/rollout
 
 pub type Kind = restart | redeploy(peak: Int)
 
@@ -18,36 +24,85 @@ pub type Rollout =
   | planned(pools_today: Int, steps: List<Step>)
 
 pub fn roll_out(services: [Service], limit: Limit) -> Rollout {
+  require services.size <= max_services
+
+  // There are steps just when no size is blank and the minimums fit, and today's total is exact.
+  claim match result {
+    :unknown(blank) => not blank.is_empty() and blank == services.filter(it => it.today is none)
+    :short(total) => services.all(it => it.today is not none)
+      and total == open_today(services)
+      and allocate(services, limit) is :short(_)
+    :planned(total, _) => services.all(it => it.today is not none) and total == open_today(services)
+  }
+
+  // Everyone ends at their share, the database never runs out on the way, and each figure is exact.
+  claim if result is :planned(total, steps) {
+    allocate(services, limit) is :shared(shares)
+      and reaches(shares, steps)
+      and is_safe(steps, total, limit)
+      and has_true_figures(steps, total)
+  }
+
   blank = services.filter(service => service.today is none)
   if not blank.is_empty() { return :unknown(blank) }
 
   pools_today = services.filter_map(service => service.instances * try service.today).sum()
+  prove pools_today == open_today(services)
   :shared(shares) = allocate(services, limit) else return :short(pools_today)
-  :planned(pools_today, steps_for(shares.filter_map(change_to), pools_today, limit))
+  changes = changes_to(shares)
+  proof shares_leave_room(services, shares, limit)
+  :planned(pools_today, steps_for(changes.sorted_by(redeploy_order), pools_today, limit))
 }
 
-fn change_to(share: Share) -> Change? {
-  from = try share.service.today
-  if from == share.per_instance { return none }
-  Change { service: share.service, from, to: share.per_instance }
+fn changes_to(shares: [Share]) -> List<Change> {
+  claim result == changes_needed(shares)
+
+  changes = shares.map(share => {
+    Share { service, per_instance } = share
+    from = service.today else panic("a blank has no rollout")
+    Change { service, from, to: per_instance, name_key: as_read(service.name) }
+  })
+
+  changes.filter(change => change.from != change.to)
 }
 
 // A rise always fits once the cuts are made, since the shares leave room for any one deployment.
 fn steps_for(changes: [Change], pools_today: Int, limit: Limit) -> List<Step> {
-  in_order = changes.sorted_by(redeploy_order)
-  cuts = in_order.filter(change => change.is_cut())
-  rises = in_order.filter(change => not change.is_cut())
-  choice = choose_restarts(cuts, limit - pools_today + cuts.sum(cut => cut.freed()))
+  proved require changes.size <= max_services and is_smallest_first(changes)
+  proved require ends_with_room(changes, pools_today, limit)
+  claim is_permutation(result.map(step => step.change), changes)
+  claim is_safe(result, pools_today, limit) and has_true_figures(result, pools_today)
+
+  cuts = changes.filter(change => change.is_cut())
+  rises = changes.filter(change => not change.is_cut())
+  room = limit - pools_today + cuts.sum(cut => cut.freed())
+  choice = choose_restarts(cuts, room)
+  spec chosen = choice
   restarts = choice.restarted.sorted_by(restart_order)
-  redeploys = choice.redeployed.sorted_by(redeploy_order) + rises
-  with_figures(restarts + redeploys, restarts.size, pools_today)
+  other_cuts = choice.redeployed.sorted_by(redeploy_order)
+
+  prove is_permutation(restarts + other_cuts, cuts)
+  proof fit_ignores_order(chosen.redeployed, other_cuts, room)
+  spec first = restarts
+  spec second = other_cuts
+
+  count = restarts.size
+  steps = with_figures(restarts + other_cuts + rises, count, pools_today)
+  proof this_order_is_safe(steps, changes, first, second, pools_today, limit)
+  steps
 }
 
-// The first `restart_count` changes are restarts.
-fn with_figures(changes: [Change], restart_count: Int, pools_today: Int) -> List<Step> {
+// The first `restarts` changes are restarts.
+fn with_figures(changes: [Change], restarts: Int, pools_today: Int) -> List<Step> {
+  claim result.map(step => step.change) == changes
+  claim every at in 0..result.size { (result[at].kind is :restart) == (at < restarts) }
+  claim has_true_figures(result, pools_today)
+
   var steps = List<Step>(), pools = pools_today
   for at, change in changes {
-    kind: Kind = if at < restart_count { :restart } else { :redeploy(pools + change.new_total()) }
+    invariant pools == in_pools(pools_today, steps) and has_true_figures(steps, pools_today)
+
+    kind: Kind = if at < restarts { :restart } else { :redeploy(pools + change.new_total()) }
     pools -= change.freed()
     steps.push(Step { change, kind, pools_after: pools })
   }

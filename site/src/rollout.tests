@@ -6,7 +6,7 @@ import ./plan { sample }
 fn moves(services: [Service], limit: Limit) -> List<Move> {
   :planned(_, steps) = roll_out(services, limit) else panic("there's no rollout")
   steps.map(step => {
-    Change { service, from, to } = step.change
+    Change { service, from, to, .. } = step.change
     peak = if step.kind is :redeploy(most) { some(most) } else { none }
     Move {
       name: service.name,

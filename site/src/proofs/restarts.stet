@@ -1,0 +1,143 @@
+// Lemmas for the claims in restarts.stet. In each, `kept` is the cuts that are to be redeployed.
+part of restarts
+
+spec fn frees_more_and_more(kept: [Change]) -> Bool {
+  every j in 0..kept.size {
+    kept[j].freed() > 0 and every i in 0..j { kept[i].freed() <= kept[j].freed() }
+  }
+}
+
+// `kept` has at least as many redeploys as `other`, and that many of them free no more.
+spec fn beats(kept: [Change], other: [Change]) -> Bool {
+  other.size <= kept.size and freed_by(kept[..other.size]) <= freed_by(other)
+}
+
+spec fn is_unbeaten(kept: [Change], cuts: [Change], room: Int) -> Bool {
+  every other: [Change] {
+    if is_an_option(other, cuts, room) { beats(kept, other) }
+  }
+}
+
+spec fn belongs_at(kept: [Change], place: Int, cut: Change) -> Bool {
+  frees_more_and_more(kept)
+    and cut.freed() > 0
+    and 0 <= place <= kept.size
+    and (place == 0 or kept[place - 1].freed() <= cut.freed())
+    and (place == kept.size or cut.freed() <= kept[place].freed())
+}
+
+spec fn inserted(kept: [Change], place: Int, cut: Change) -> [Change] {
+  kept[..place] + [cut] + kept[place..]
+}
+
+spec fn after_a_turn(kept: [Change], place: Int, cut: Change, room: Int) -> [Change] {
+  longer = inserted(kept, place, cut)
+  if freed_by(kept) + cut.freed() + cut.new_total() > room { longer[..kept.size] } else { longer }
+}
+
+proof fn a_turn_keeps_order(kept: [Change], place: Int, cut: Change, room: Int) {
+  require belongs_at(kept, place, cut)
+  claim frees_more_and_more(after_a_turn(kept, place, cut, room))
+
+  prove frees_more_and_more(inserted(kept, place, cut))
+}
+
+// The first few free no more than they did, and one more adds no more than the new cut frees.
+proof fn inserting_lowers_sums(kept: [Change], place: Int, cut: Change, count: Int) {
+  require belongs_at(kept, place, cut) and 0 <= count <= kept.size
+
+  spec longer = inserted(kept, place, cut)
+  claim freed_by(longer[..count]) <= freed_by(kept[..count])
+  claim freed_by(longer[..count + 1]) <= freed_by(kept[..count]) + cut.freed()
+
+  prove freed_by(longer[..count + 1]) == freed_by(longer[..count]) + longer[count].freed()
+  if count < place {
+    prove longer[..count] == kept[..count]
+  } else {
+    prove longer[..count + 1] == kept[..place] + [cut] + kept[place..count]
+    prove kept[..count] == kept[..place] + kept[place..count]
+    prove freed_by(longer[..count + 1]) == freed_by(kept[..count]) + cut.freed()
+    prove longer[count].freed() >= cut.freed()
+  }
+}
+
+proof fn a_turn_keeps_the_fit(kept: [Change], place: Int, cut: Change, room: Int) {
+  require belongs_at(kept, place, cut) and all_fit(kept, room)
+  require kept.is_empty() or freed_by(kept) + cut.new_total() <= room
+
+  spec next = after_a_turn(kept, place, cut, room)
+  claim next.is_empty() or freed_by(next) + cut.new_total() <= room
+  claim all_fit(next, room)
+
+  inserting_lowers_sums(kept, place, cut, kept.size)
+  a_turn_keeps_order(kept, place, cut, room)
+  prove next.is_empty() or freed_by(next) + cut.new_total() <= room
+  prove every other in next {
+    freed_from(next, other.new_total()) + other.new_total() <= room
+  } by {
+    total = other.new_total()
+    if total <= cut.new_total() {
+      sum_le(next, it => if it.new_total() >= total { it.freed() } else { 0 }, it => it.freed())
+    } else {
+      longer = inserted(kept, place, cut)
+      prove kept.has(other)
+      prove kept == kept[..place] + kept[place..]
+      prove freed_from(longer, total) == freed_from(kept, total)
+      prove freed_from(longer[..kept.size], total) <= freed_from(longer, total)
+    }
+  }
+}
+
+proof fn a_turn_stays_unbeaten(kept: [Change], place: Int, cuts: [Change], room: Int) {
+  require cuts.size > 0 and belongs_at(kept, place, cuts[0]) and is_unbeaten(kept, cuts[1..], room)
+  require every cut in cuts { cut.freed() > 0 and cut.new_total() >= cuts[0].new_total() }
+
+  spec next = after_a_turn(kept, place, cuts[0], room)
+  claim is_unbeaten(next, cuts, room)
+
+  prove every other: [Change] {
+    if is_an_option(other, cuts, room) { beats(next, other) }
+  } by {
+    if is_an_option(other, cuts, room) { a_turn_beats(kept, place, cuts, room, other) }
+  }
+}
+
+// Without the new cut, `other` was an option before this turn, and so was beaten then.
+proof fn a_turn_beats(kept: [Change], place: Int, cuts: [Change], room: Int, other: [Change]) {
+  require cuts.size > 0 and belongs_at(kept, place, cuts[0]) and is_unbeaten(kept, cuts[1..], room)
+  require every cut in cuts { cut.freed() > 0 and cut.new_total() >= cuts[0].new_total() }
+  require is_an_option(other, cuts, room)
+  claim beats(after_a_turn(kept, place, cuts[0], room), other)
+
+  newest = cuts[0]
+  if other.find(newest) is some(at) {
+    rest = other.without(at)
+    fewer_still_fit(other, at, room)
+    distinct_without(other, at, cut => cut)
+    prove is_an_option(rest, cuts[1..], room)
+    prove beats(kept, rest)
+    sum_without(other, at, cut => cut.freed())
+    sum_same(
+      other,
+      cut => if cut.new_total() >= newest.new_total() { cut.freed() } else { 0 },
+      cut => cut.freed(),
+    )
+    prove freed_by(other) + newest.new_total() <= room
+    inserting_lowers_sums(kept, place, newest, rest.size)
+  } else {
+    prove is_an_option(other, cuts[1..], room)
+    prove beats(kept, other)
+    inserting_lowers_sums(kept, place, newest, other.size)
+  }
+}
+
+proof fn fewer_still_fit(cuts: [Change], at: Int, room: Int) {
+  require 0 <= at < cuts.size and all_fit(cuts, room) and every cut in cuts { cut.freed() > 0 }
+  claim all_fit(cuts.without(at), room)
+
+  prove every total: Int {
+    freed_from(cuts.without(at), total) <= freed_from(cuts, total)
+  } by {
+    sum_without(cuts, at, cut => if cut.new_total() >= total { cut.freed() } else { 0 })
+  }
+}
