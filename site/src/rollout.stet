@@ -1,7 +1,7 @@
 // Plans the steps that take the pools from today's sizes to their shares.
 import ./change { Change, redeploy_order, restart_order }
 import ./filling { allocate }
-import ./names { as_read }
+import ./names { as_read, has_distinct_names }
 import ./promises {
   changes_needed, growth, has_true_figures, in_pools, is_safe, open_today, reaches, restart_count,
 }
@@ -43,6 +43,17 @@ pub fn roll_out(services: [Service], limit: Limit) -> Rollout {
       and has_true_figures(steps, total)
   }
 
+  // No safe order has fewer restarts.
+  claim if has_distinct_names(services)
+      and result is :planned(total, steps)
+      and allocate(services, limit) is :shared(shares) {
+    every other: [Step] {
+      if reaches(shares, other) and is_safe(other, total, limit) {
+        restart_count(steps) <= restart_count(other)
+      }
+    }
+  }
+
   blank = services.filter(service => service.today is none)
   if not blank.is_empty() { return :unknown(blank) }
 
@@ -51,11 +62,39 @@ pub fn roll_out(services: [Service], limit: Limit) -> Rollout {
   :shared(shares) = allocate(services, limit) else return :short(pools_today)
   changes = changes_to(shares)
   proof shares_leave_room(services, shares, limit)
-  :planned(pools_today, steps_for(changes.sorted_by(redeploy_order), pools_today, limit))
+  prove if has_distinct_names(services) { changes.all_distinct(change => change.name_key) } by {
+    names_stay_distinct(shares)
+  }
+
+  :planned(pools_today, steps_for(changes, pools_today, limit))
 }
 
+pub proof fn order_changes_no_step(services: [Service], reordered: [Service], limit: Limit) {
+  require services.size <= max_services and is_permutation(services, reordered)
+  require has_distinct_names(services)
+  require roll_out(services, limit) returns _ and roll_out(reordered, limit) returns _
+  claim match (roll_out(services, limit), roll_out(reordered, limit)) {
+    (:unknown(before), :unknown(after)) => is_permutation(before, after)
+    (before, after) => before == after
+  }
+
+  filling.order_changes_nothing(services, reordered, limit)
+  permutation_filter(services, reordered, service => service.today is none)
+  prove open_today(services) == open_today(reordered)
+  if roll_out(services, limit) is :planned(_, _)
+      and roll_out(reordered, limit) is :planned(_, _)
+      and allocate(services, limit) is :shared(before)
+      and allocate(reordered, limit) is :shared(after) {
+    names_stay_distinct(before)
+    changes_ignore_order(before, after)
+    sorting_ignores_order(changes_to(before), changes_to(after))
+  }
+}
+
+// These are sorted, so nothing after this can depend on the order of the services.
 fn changes_to(shares: [Share]) -> List<Change> {
-  claim result == changes_needed(shares)
+  proved require every share in shares { share.service.today is not none }
+  claim is_permutation(result, changes_needed(shares)) and is_in_redeploy_order(result)
 
   changes = shares.map(share => {
     Share { service, per_instance } = share
@@ -63,7 +102,9 @@ fn changes_to(shares: [Share]) -> List<Change> {
     Change { service, from, to: per_instance, name_key: as_read(service.name) }
   })
 
-  changes.filter(change => change.from != change.to)
+  needed = changes.filter(change => change.from != change.to)
+  prove needed == changes_needed(shares)
+  needed.sorted_by(redeploy_order)
 }
 
 // A rise always fits once the cuts are made, since the shares leave room for any one deployment.
@@ -72,6 +113,9 @@ fn steps_for(changes: [Change], pools_today: Int, limit: Limit) -> List<Step> {
   proved require ends_with_room(changes, pools_today, limit)
   claim is_permutation(result.map(step => step.change), changes)
   claim is_safe(result, pools_today, limit) and has_true_figures(result, pools_today)
+  claim if changes.all_distinct(change => change.name_key) {
+    needs_restarts(changes, pools_today, limit, restart_count(result))
+  }
 
   cuts = changes.filter(change => change.is_cut())
   rises = changes.filter(change => not change.is_cut())
@@ -89,6 +133,8 @@ fn steps_for(changes: [Change], pools_today: Int, limit: Limit) -> List<Step> {
   count = restarts.size
   steps = with_figures(restarts + other_cuts + rises, count, pools_today)
   proof this_order_is_safe(steps, changes, first, second, pools_today, limit)
+  proof restarts_are_counted(steps, count)
+  proof no_order_does_better(changes, pools_today, limit, second.size)
   steps
 }
 

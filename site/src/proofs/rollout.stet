@@ -7,6 +7,12 @@ spec fn is_smallest_first(changes: [Change]) -> Bool {
   }
 }
 
+spec fn is_in_redeploy_order(changes: [Change]) -> Bool {
+  every j in 0..changes.size {
+    every i in 0..j { not redeploy_order(changes[j]) < redeploy_order(changes[i]) }
+  }
+}
+
 // Once all the changes are made, there's room to deploy any one of them again.
 spec fn ends_with_room(changes: [Change], at_first: Int, limit: Int) -> Bool {
   every change in changes { at_first - freed_by(changes) + change.new_total() <= limit }
@@ -115,4 +121,148 @@ proof fn this_order_is_safe(
     prove steps[..at].map(step => step.change) == order[..at]
     a_redeploy_fits(restarts, other_cuts, rises, at, at_first, limit)
   }
+}
+
+// Every safe order of these changes has at least `count` restarts.
+spec fn needs_restarts(changes: [Change], at_first: Int, limit: Int, count: Int) -> Bool {
+  every other: [Step] {
+    if is_permutation(other.map(step => step.change), changes) and is_safe(other, at_first, limit) {
+      count <= restart_count(other)
+    }
+  }
+}
+
+proof fn restarts_are_counted(steps: [Step], count: Int) {
+  require count >= 0 and every at in 0..steps.size { (steps[at].kind is :restart) == (at < count) }
+  claim restart_count(steps) == min(count, steps.size)
+
+  if steps.size > 0 { restarts_are_counted(steps[..steps.size - 1], count) }
+}
+
+spec fn cuts_in(steps: [Step]) -> [Change] {
+  steps.map(step => step.change).filter(change => change.is_cut())
+}
+
+spec fn redeployed_cuts(steps: [Step]) -> [Change] {
+  steps.filter(step => step.kind is not :restart and step.change.is_cut()).map(step => step.change)
+}
+
+proof fn a_safe_order_starts_safely(steps: [Step], at_first: Int, limit: Int) {
+  require steps.size > 0 and is_safe(steps, at_first, limit)
+  claim is_safe(steps[..steps.size - 1], at_first, limit)
+
+  prove every at in 0..steps.size { steps[..steps.size - 1][..at] == steps[..at] }
+}
+
+// Of the redeployed cuts with at least this total, the first runs before any of them frees a thing.
+proof fn the_first_needs_room(steps: [Step], at_first: Int, limit: Int, total: Int) {
+  require is_safe(steps, at_first, limit)
+
+  spec lowest = at_first - freed_by(cuts_in(steps))
+  spec yet_to_free = freed_from(redeployed_cuts(steps), total)
+  claim in_pools(at_first, steps) >= lowest
+  claim if redeployed_cuts(steps).any(cut => cut.new_total() >= total) {
+    lowest + yet_to_free + total <= limit
+  } else {
+    yet_to_free == 0
+  }
+
+  if steps.size > 0 {
+    a_safe_order_starts_safely(steps, at_first, limit)
+    the_first_needs_room(steps[..steps.size - 1], at_first, limit, total)
+    the_last_step_adds(steps)
+  }
+}
+
+proof fn the_last_step_adds(steps: [Step]) {
+  require steps.size > 0
+
+  spec earlier = steps[..steps.size - 1]
+  spec last = steps[steps.size - 1]
+  claim cuts_in(steps)
+    == if last.change.is_cut() { cuts_in(earlier) + [last.change] } else { cuts_in(earlier) }
+  claim redeployed_cuts(steps)
+    == if last.kind is not :restart and last.change.is_cut() {
+      redeployed_cuts(earlier) + [last.change]
+    } else {
+      redeployed_cuts(earlier)
+    }
+
+  prove steps == earlier + [last]
+}
+
+proof fn other_cuts_are_restarts(steps: [Step]) {
+  claim cuts_in(steps).size - redeployed_cuts(steps).size <= restart_count(steps)
+
+  if steps.size > 0 {
+    other_cuts_are_restarts(steps[..steps.size - 1])
+    the_last_step_adds(steps)
+  }
+}
+
+proof fn a_safe_order_is_an_option(steps: [Step], changes: [Change], at_first: Int, limit: Int) {
+  require is_permutation(steps.map(step => step.change), changes)
+    and is_safe(steps, at_first, limit)
+  require changes.all_distinct(change => change.name_key)
+
+  spec cuts = changes.filter(change => change.is_cut())
+  spec room = limit - at_first + freed_by(cuts)
+  spec chosen = redeployed_cuts(steps)
+  claim is_an_option(chosen, cuts, room)
+  claim cuts.size - chosen.size <= restart_count(steps)
+
+  permutation_filter(steps.map(step => step.change), changes, change => change.is_cut())
+  prove freed_by(cuts_in(steps)) == freed_by(cuts) and cuts_in(steps).size == cuts.size
+  other_cuts_are_restarts(steps)
+  permutation_distinct(steps.map(step => step.change), changes, change => change.name_key)
+  prove steps.all_distinct(step => step.change)
+  prove chosen.all_distinct(cut => cut)
+  prove chosen.all(cut => cuts.has(cut))
+  prove every cut in chosen {
+    freed_from(chosen, cut.new_total()) + cut.new_total() <= room
+  } by {
+    the_first_needs_room(steps, at_first, limit, cut.new_total())
+  }
+}
+
+proof fn no_order_does_better(changes: [Change], at_first: Int, limit: Int, most: Int) {
+  spec cuts = changes.filter(change => change.is_cut())
+
+  require every other: [Change] {
+    if is_an_option(other, cuts, limit - at_first + freed_by(cuts)) { other.size <= most }
+  }
+
+  claim if changes.all_distinct(change => change.name_key) {
+    needs_restarts(changes, at_first, limit, cuts.size - most)
+  }
+
+  if not changes.all_distinct(change => change.name_key) { return }
+  prove every other: [Step] {
+    if is_permutation(other.map(step => step.change), changes) and is_safe(other, at_first, limit) {
+      cuts.size - most <= restart_count(other)
+    }
+  } by {
+    if is_permutation(other.map(step => step.change), changes) and is_safe(other, at_first, limit) {
+      a_safe_order_is_an_option(other, changes, at_first, limit)
+    }
+  }
+}
+
+proof fn names_stay_distinct(shares: [Share]) {
+  require shares.all_distinct(share => as_read(share.service.name))
+  claim changes_needed(shares).all_distinct(change => change.name_key)
+}
+
+proof fn changes_ignore_order(shares: [Share], reordered: [Share]) {
+  require is_permutation(shares, reordered)
+  claim is_permutation(changes_needed(shares), changes_needed(reordered))
+}
+
+proof fn sorting_ignores_order(changes: [Change], reordered: [Change]) {
+  require changes.size <= max_services and is_permutation(changes, reordered)
+  require changes.all_distinct(change => change.name_key)
+  require is_in_redeploy_order(changes) and is_in_redeploy_order(reordered)
+  claim identical(changes, reordered)
+
+  permutation_sorted(reordered, changes, (a, b) => redeploy_order(a) < redeploy_order(b))
 }
