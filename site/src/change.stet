@@ -1,5 +1,8 @@
 // A pool that has to change size, and the order in which such changes are made.
-import ./service { Count, Service, Today }
+import ./service { Count, Service, Today, max_count }
+
+// The most that one service can open in all.
+pub const max_pool = max_count * max_count
 
 // Both sizes are per instance. `name_key` is the service's name as it's read, which breaks ties.
 pub data Change { service: Service, from: Today, to: Count, name_key: Text }

@@ -4,7 +4,7 @@
 // room for its new total, and for all that it and the later redeploys have yet to free. So it
 // starts with the last cut, and works toward the first. Whenever one doesn't fit, a single restart
 // is enough, and restarting the cut that frees the most leaves the most room for the earlier ones.
-import ./change { Change, restart_order }
+import ./change { Change, max_pool, restart_order }
 import ./service { max_services }
 
 part proofs/restarts
@@ -35,6 +35,7 @@ pub fn choose_restarts(cuts: [Change], room: Int) -> Choice {
     every i in 0..j { cuts[i].new_total() <= cuts[j].new_total() }
   }
 
+  claim never panics
   claim is_permutation(result.restarted + result.redeployed, cuts)
   claim all_fit(result.redeployed, room)
   claim every other: [Change] {
@@ -47,6 +48,7 @@ pub fn choose_restarts(cuts: [Change], room: Int) -> Choice {
     invariant is_permutation(restarted + redeployed, cuts[at..])
     invariant yet_to_free == freed_by(redeployed) and frees_more_and_more(redeployed)
     invariant redeployed.is_empty() or at == 0 or yet_to_free + cuts[at - 1].new_total() <= room
+    invariant 0 <= yet_to_free <= (cuts.size - at) * max_pool
     invariant all_fit(redeployed, room)
     invariant is_unbeaten(redeployed, cuts[at..], room)
 

@@ -1,5 +1,5 @@
 // Plans the steps that take the pools from today's sizes to their shares.
-import ./change { Change, redeploy_order, restart_order }
+import ./change { Change, max_pool, redeploy_order, restart_order }
 import ./filling { allocate }
 import ./names { as_read, has_distinct_names }
 import ./promises {
@@ -25,6 +25,8 @@ pub type Rollout =
 
 pub fn roll_out(services: [Service], limit: Limit) -> Rollout {
   require services.size <= max_services
+  claim never panics
+  claim terminates
 
   // There are steps just when no size is blank and the minimums fit, and today's total is exact.
   claim match result {
@@ -111,6 +113,8 @@ fn changes_to(shares: [Share]) -> List<Change> {
 fn steps_for(changes: [Change], pools_today: Int, limit: Limit) -> List<Step> {
   proved require changes.size <= max_services and is_smallest_first(changes)
   proved require ends_with_room(changes, pools_today, limit)
+    and 0 <= pools_today <= max_services * max_pool
+  claim never panics
   claim is_permutation(result.map(step => step.change), changes)
   claim is_safe(result, pools_today, limit) and has_true_figures(result, pools_today)
   claim if changes.all_distinct(change => change.name_key) {
@@ -126,6 +130,8 @@ fn steps_for(changes: [Change], pools_today: Int, limit: Limit) -> List<Step> {
   other_cuts = choice.redeployed.sorted_by(redeploy_order)
 
   prove is_permutation(restarts + other_cuts, cuts)
+  proof permutation_partition(changes, change => change.is_cut(), change => not change.is_cut())
+  prove restarts.size + other_cuts.size + rises.size == changes.size
   proof fit_ignores_order(chosen.redeployed, other_cuts, room)
   spec first = restarts
   spec second = other_cuts
@@ -140,6 +146,8 @@ fn steps_for(changes: [Change], pools_today: Int, limit: Limit) -> List<Step> {
 
 // The first `restarts` changes are restarts.
 fn with_figures(changes: [Change], restarts: Int, pools_today: Int) -> List<Step> {
+  proved require changes.size <= max_services and 0 <= pools_today <= max_services * max_pool
+  claim never panics
   claim result.map(step => step.change) == changes
   claim every at in 0..result.size { (result[at].kind is :restart) == (at < restarts) }
   claim has_true_figures(result, pools_today)
@@ -147,6 +155,7 @@ fn with_figures(changes: [Change], restarts: Int, pools_today: Int) -> List<Step
   var steps = List<Step>(), pools = pools_today
   for at, change in changes {
     invariant pools == in_pools(pools_today, steps) and has_true_figures(steps, pools_today)
+    invariant pools_today - at * max_pool <= pools <= pools_today + at * max_pool
 
     kind: Kind = if at < restarts { :restart } else { :redeploy(pools + change.new_total()) }
     pools -= change.freed()
