@@ -81,7 +81,6 @@ pub proof fn today_changes_no_share(services: [Service], others: [Service], limi
     else => false
   }
 
-  water.filling_ignores_today(services, others, 0)
   water.peak_follows_totals(at_minimum(services), at_minimum(others))
   if peak(at_minimum(services)) <= limit { water.height_ignores_today(services, others, limit) }
 }

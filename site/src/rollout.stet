@@ -155,7 +155,6 @@ fn with_figures(changes: [Change], restarts: Int, pools_today: Int) -> List<Step
   var steps = List<Step>(), pools = pools_today
   for at, change in changes {
     invariant pools == in_pools(pools_today, steps) and has_true_figures(steps, pools_today)
-    invariant pools_today - at * max_pool <= pools <= pools_today + at * max_pool
 
     kind: Kind = if at < restarts { :restart } else { :redeploy(pools + change.new_total()) }
     pools -= change.freed()

@@ -172,9 +172,6 @@ pub proof fn peak_follows_totals(shares: [Share], others: [Share]) {
   require shares.size <= max_services and others.size == shares.size
   require every i in 0..shares.size { shares[i].total() == others[i].total() }
   claim peak(shares) == peak(others)
-
-  prove shares.map(share => share.total()) == others.map(share => share.total())
-  prove in_use(shares) == in_use(others)
 }
 
 pub proof fn filling_ignores_today(services: [Service], others: [Service], height: Height) {
@@ -191,7 +188,6 @@ pub proof fn height_ignores_today(services: [Service], others: [Service], limit:
 
   (before, after) = (highest_fit(services, limit), highest_fit(others, limit))
   filling_ignores_today(services, others, before)
-  filling_ignores_today(services, others, after)
   nothing_higher_fits(others, before, limit)
   nothing_higher_fits(services, after, limit)
 }

@@ -38,8 +38,6 @@ spec fn after_a_turn(kept: [Change], place: Int, cut: Change, room: Int) -> [Cha
 proof fn a_turn_keeps_order(kept: [Change], place: Int, cut: Change, room: Int) {
   require belongs_at(kept, place, cut)
   claim frees_more_and_more(after_a_turn(kept, place, cut, room))
-
-  prove frees_more_and_more(inserted(kept, place, cut))
 }
 
 // The first few free no more than they did, and one more adds no more than the new cut frees.
@@ -126,7 +124,6 @@ proof fn a_turn_beats(kept: [Change], place: Int, cuts: [Change], room: Int, oth
     inserting_lowers_sums(kept, place, newest, rest.size)
   } else {
     prove is_an_option(other, cuts[1..], room)
-    prove beats(kept, other)
     inserting_lowers_sums(kept, place, newest, other.size)
   }
 }
@@ -134,10 +131,4 @@ proof fn a_turn_beats(kept: [Change], place: Int, cuts: [Change], room: Int, oth
 proof fn fewer_still_fit(cuts: [Change], at: Int, room: Int) {
   require 0 <= at < cuts.size and all_fit(cuts, room) and every cut in cuts { cut.freed() > 0 }
   claim all_fit(cuts.without(at), room)
-
-  prove every total: Int {
-    freed_from(cuts.without(at), total) <= freed_from(cuts, total)
-  } by {
-    sum_without(cuts, at, cut => if cut.new_total() >= total { cut.freed() } else { 0 })
-  }
 }

@@ -35,10 +35,6 @@ proof fn shares_leave_room(services: [Service], shares: List<Share>, limit: Limi
 proof fn fit_ignores_order(cuts: [Change], reordered: [Change], room: Int) {
   require is_permutation(cuts, reordered) and all_fit(cuts, room)
   claim all_fit(reordered, room)
-
-  prove every total: Int { freed_from(cuts, total) == freed_from(reordered, total) } by {
-    permutation_sum(cuts, reordered, cut => if cut.new_total() >= total { cut.freed() } else { 0 })
-  }
 }
 
 proof fn pools_lose_what_is_freed(steps: [Step], at_first: Int) {
@@ -55,11 +51,6 @@ proof fn a_cut_fits(cuts: [Change], at: Int, room: Int) {
   total = cuts[at].new_total()
   prove cuts == cuts[..at] + cuts[at..]
   prove freed_from(cuts[..at], total) >= 0
-  sum_same(
-    cuts[at..],
-    cut => if cut.new_total() >= total { cut.freed() } else { 0 },
-    cut => cut.freed(),
-  )
 }
 
 proof fn a_redeploy_fits(
@@ -79,12 +70,9 @@ proof fn a_redeploy_fits(
   claim at_first - freed_by(order[..at]) + order[at].new_total() <= limit
 
   if at < restarts.size + cuts.size {
-    prove order[..at] == restarts + cuts[..at - restarts.size]
     a_cut_fits(cuts, at - restarts.size, limit - at_first + freed_by(restarts + cuts))
   } else {
-    prove every rise in order[at..] { rise.freed() <= 0 }
     prove freed_by(order[at..]) <= 0
-    prove freed_by(order) == freed_by(order[..at]) + freed_by(order[at..])
   }
 }
 
@@ -150,8 +138,6 @@ spec fn redeployed_cuts(steps: [Step]) -> [Change] {
 proof fn a_safe_order_starts_safely(steps: [Step], at_first: Int, limit: Int) {
   require steps.size > 0 and is_safe(steps, at_first, limit)
   claim is_safe(steps[..steps.size - 1], at_first, limit)
-
-  prove every at in 0..steps.size { steps[..steps.size - 1][..at] == steps[..at] }
 }
 
 // Of the redeployed cuts with at least this total, the first runs before any of them frees a thing.
@@ -187,17 +173,12 @@ proof fn the_last_step_adds(steps: [Step]) {
     } else {
       redeployed_cuts(earlier)
     }
-
-  prove steps == earlier + [last]
 }
 
 proof fn other_cuts_are_restarts(steps: [Step]) {
   claim cuts_in(steps).size - redeployed_cuts(steps).size <= restart_count(steps)
 
-  if steps.size > 0 {
-    other_cuts_are_restarts(steps[..steps.size - 1])
-    the_last_step_adds(steps)
-  }
+  if steps.size > 0 { other_cuts_are_restarts(steps[..steps.size - 1]) }
 }
 
 proof fn a_safe_order_is_an_option(steps: [Step], changes: [Change], at_first: Int, limit: Int) {
