@@ -1,7 +1,7 @@
 import ./by_hand
 import ./every_order { Move }
-import ./helpers { least_limit, running, services_of }
-import ./plan { sample }
+import ./helpers { Amount, Outline, amount_of, least_limit, running, services_of }
+import ./plan { Plan, sample }
 
 fn moves(services: [Service], limit: Limit) -> List<Move> {
   :planned(_, steps) = roll_out(services, limit) else panic("there's no rollout")
@@ -87,6 +87,22 @@ test "the steps are those that trying every order finds" (pools: Pools, room: Ro
   limit = max(least_limit(services) + room, 1)
   expected = every_order.rollout(services, by_hand.minimums(services), limit)
   expect moves(services, limit) == expected and moves(services.reversed(), limit) == expected
+}
+
+type Todays = List<Amount> where it.size <= 6
+
+// The model is too slow for many changes, so the other services already run their shares.
+test "so are they on plans with numbers of every size" (outline: Outline, todays: Todays) {
+  Plan { limit, services } = outline.plan()
+  shares = by_hand.pool_sizes(services, limit) else panic("an outline's minimums fit")
+  known = List.filled_by(services.size, at => {
+    Service {
+      ..services[at],
+      today: if at < todays.size { amount_of(todays[at]) } else { shares[at] },
+    }
+  })
+
+  expect moves(known, limit) == every_order.rollout(known, shares, limit)
 }
 
 test "taking the first step leaves the rest as they were" (pools: List<Pool>, room: Room) {

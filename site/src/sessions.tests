@@ -4,6 +4,7 @@ import json
 import test_tabs { BrowserTab, css, open_blank_tab, open_tab, wait }
 import ./audit { audit_screen, audit_summary }
 import ./by_hand
+import ./every_order
 import ./helpers { Amount, Outline, amount_of, least_limit, services_of, two_apis }
 import ./page_helpers { enter, open_plan, sizes }
 import ./plan { Plan, WrittenPlan, sample }
@@ -60,7 +61,13 @@ table Field | label: Str {
 type Margin = Int where -3 <= it <= 600
 
 // Moves are left to the random steps, since they need Chromium, which is too slow for so many runs.
-type Step = limit(Margin) | set(place: u8, field: Field, amount: Amount) | add | remove(place: u8)
+type Step =
+  | limit(Margin)
+  | set(place: u8, field: Field, amount: Amount)
+  | clear_today(place: u8)
+  | mark_done
+  | add
+  | remove(place: u8)
 
 data Act { step: Step, is_in_second_tab: Bool, is_undone: Bool }
 type Session = List<Act> where it.size <= 5
@@ -86,6 +93,20 @@ fn take_step(tab: BrowserTab, plan: Plan, step: Step) -> Plan {
       enter(tab, field.label, "{amount_of(amount)}")
       services[at] = with_entry(services[at], field, amount_of(amount))
       expect tab.texts(css(".effect p, .effect li")) == effect(plan, services, at)
+    }
+    :clear_today(place) => {
+      at = Int(place) % services.size
+      tab.click("Adjust {services[at].name}")
+      enter(tab, "Runs today", "")
+      services[at].today = none
+    }
+    :mark_done => {
+      shares = by_hand.pool_sizes(services, plan.limit) else return plan
+      first = every_order.rollout(services, shares, plan.limit).first() else return plan
+      tab.click("Mark done")
+      for edit service in services {
+        if service.name == first.name { service.today = first.to }
+      }
     }
     :remove(place) => {
       tab.click("Adjust {services.remove(Int(place) % services.size).name}")
