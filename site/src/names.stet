@@ -12,6 +12,16 @@ pub fn as_read(name: Str) -> Text {
   unicode.name_key(unicode.words(visible).join(" "))
 }
 
+pub type SortKey = (Text, Text)
+
+// Sorts from A to Z, ignoring case. Taking the accents apart keeps "É" from coming after "Z".
+pub fn sort_key(name: Str) -> SortKey {
+  claim result.1 == as_read(name)
+
+  key = as_read(name)
+  (unicode.nfd(key), key)
+}
+
 // These break a line, or change the direction of whatever follows them.
 fn is_disruptive(char: Char) -> Bool {
   unicode.category(char) is :control | :line_separator | :paragraph_separator

@@ -3,7 +3,7 @@
 // each promise.
 import ./allocation { Allocation, Cap, Turn }
 import ./change { Change }
-import ./names { as_read }
+import ./names { sort_key }
 import ./rollout { Step }
 import ./service { Service }
 import ./share { Share }
@@ -136,7 +136,7 @@ pub spec fn changes_needed(shares: [Share]) -> [Change] {
       service: share.service,
       from: share.service.today else 0,
       to: share.per_instance,
-      name_key: as_read(share.service.name),
+      name_key: sort_key(share.service.name),
     })
     .filter(change => change.from != change.to)
 }

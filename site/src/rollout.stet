@@ -1,7 +1,7 @@
 // Plans the steps that take the pools from today's sizes to their shares.
 import ./change { Change, max_pool, redeploy_order, restart_order }
 import ./filling { allocate }
-import ./names { as_read, has_distinct_names }
+import ./names { as_read, has_distinct_names, sort_key }
 import ./promises {
   changes_needed, growth, has_true_figures, in_pools, is_safe, open_today, reaches, restart_count,
 }
@@ -97,11 +97,12 @@ pub proof fn order_changes_no_step(services: [Service], reordered: [Service], li
 fn changes_to(shares: [Share]) -> List<Change> {
   proved require every share in shares { share.service.today is not none }
   claim is_permutation(result, changes_needed(shares)) and is_in_redeploy_order(result)
+  claim every share in shares { sort_key(share.service.name) returns _ }
 
   changes = shares.map(share => {
     Share { service, per_instance } = share
     from = service.today else panic("a blank has no rollout")
-    Change { service, from, to: per_instance, name_key: as_read(service.name) }
+    Change { service, from, to: per_instance, name_key: sort_key(service.name) }
   })
 
   needed = changes.filter(change => change.from != change.to)

@@ -60,6 +60,11 @@ test "of two restarts that would do, it's the one that frees more, and then the 
   expect in_brief(services, 36) == ["restart Beta 24", "redeploy alpha 34 20", "redeploy New 24 24"]
 }
 
+test "ties go from A to Z, and an accented letter goes with its plain one" {
+  services = running(["Zebra", "Éclair", "feed", "Data"].map(name => (name, 1, 1, 0)))
+  expect moves(services, 5).map(move => move.name) == ["Data", "Éclair", "feed", "Zebra"]
+}
+
 test "a lone cut is a restart until there's room to redeploy it" {
   services = running([("Cron", 1, 10, 11)])
   expect in_brief(services, 20) == ["restart Cron 10"]

@@ -231,6 +231,7 @@ proof fn no_order_does_better(changes: [Change], at_first: Int, limit: Int, most
 
 proof fn names_stay_distinct(shares: [Share]) {
   require shares.all_distinct(share => as_read(share.service.name))
+  require every share in shares { sort_key(share.service.name) returns _ }
   claim changes_needed(shares).all_distinct(change => change.name_key)
 }
 
