@@ -1,9 +1,9 @@
 # Waterline
 
 A page that divides a database's connections fairly among services, and keeps room for any one of
-them to run double while it redeploys. It's made for a phone in sunlight, and has no server. It's
-written in Stet, whose pages are experimental. It has been tried only in Chromium, and not on a real
-phone.
+them to run double while it redeploys. It also plans the steps from today's pools to those shares. It's
+made for a phone in sunlight, and has no server. It's written in Stet, whose pages are experimental.
+It has been tried only in Chromium, and not on a real phone.
 
     stet run --watch     # serves it locally, with Node 22.15 or later
     stet prove           # proves the rules
@@ -17,6 +17,9 @@ that you keep for yourself. Tap **Adjust**, or a vessel, to set a service's inst
 each can run on, and what each would like. Each card gives the pool size per instance, a sentence on
 what capped it, and the limit at which it would grow. **Copy summary** and **Copy link** are for the
 teams. The plan is kept in your browser, and **Undo** works until you reload.
+
+Give each service the size that it **runs today**, and **the rollout** lists the steps to take. Carry
+out the first, and tap **Mark done**, which sets what that service runs to its share.
 
 ## The rules
 
@@ -69,6 +72,19 @@ filling.stet.
 - In "Gets 12 at a limit of 430", the page accepts that limit, it gives just 12, and no lower limit
   gives the service more than it has. If no limit is promised, none that the page accepts would help.
 
+These hold for `roll_out` in [rollout.stet](site/src/rollout.stet), for every plan that the page accepts.
+
+- There's a rollout exactly when no size is blank and the minimums fit. The list of blanks is exact,
+  and so is today's total.
+- Each service whose size differs has just one step, from what it runs today to its share, and there
+  are no other steps.
+- Following them, no redeploy passes the limit, and every restart is a cut. Each peak is exact, as is
+  what's left in pools.
+- No safe order, with one step for each service that changes, has fewer restarts.
+- Reordering the services changes no step. Today's sizes change no share, nor the shortfall, which is
+  claimed in filling.stet.
+- Planning always ends, and never panics.
+
 In [plan.stet](site/src/plan.stet), adding, adjusting or removing a service, or mending a save or a
 link, never leaves two services with one id or one name, nor a name that's invisible, or that has a
 line break or a direction override in it.
@@ -76,7 +92,8 @@ line break or a direction override in it.
 **The proofs stop at values.** They don't cover putting those into words, drawing them, or passing the
 right plan to the proved functions. Nor do they cover the slider's two marks, or which services are
 named as the costliest to deploy. Which names count as the same, or as plain, is only tested, as is
-that finding a free name ends. So is that each change to a plan does what was asked.
+that finding a free name ends. So is that each change to a plan does what was asked, and which of
+the safe orders with the fewest restarts is taken.
 
 ### Checked at run time
 
@@ -88,21 +105,26 @@ a plan is built without a proof, as after a move.
 
 - **The words.** Each verdict, sentence and promised limit is compared with those of a
   [plain model](site/src/by_hand.tests), on generated plans up to the largest numbers and limit.
+- **The choice of restarts, and the order of the steps.** They're compared with a
+  [model that tries every order](site/src/every_order.tests), on generated plans with up to seven
+  changes. On longer ones too, taking the first step leaves the rest as they were.
 - **The screen and the summary.** An [audit](site/src/audit.tests) reads them back. The pool sizes have
   to fit every deployment and match the model, and during a shortfall there may be none anywhere.
+  The steps and their outage warnings have to match their model too.
   It runs on generated plans, on generated changes in two tabs, and during random use, where it reads
   the screen after every step and the summary after every tenth.
 - **A sleeping tab.** One that missed another's save ends up like one that heard it, after each kind of
   change. If two tabs save within a few milliseconds, one change can still be lost.
-- **Sunlight.** On fourteen screens, in light and dark mode, [a script](test/sunlight.mjs) finds each
-  pool size bold and at least 40 pixels high, its sentence at least 16, and all text at least 13, with
-  a contrast of 7 to 1. That leaves out disabled buttons, icons and drawings. Figures are drawn in
-  order, even beside a right-to-left name.
+- **Sunlight.** On eighteen screens, in light and dark mode, [a script](test/sunlight.mjs) finds each
+  pool size bold and at least 40 pixels high, its sentence and the rollout at least 16, and all text at
+  least 13, with a contrast of 7 to 1. That leaves out disabled buttons, icons and drawings. Figures are
+  drawn in order, even beside a right-to-left name.
 - **A thumb.** Every control is at least 44 pixels each way. On an upright phone, those that adjust a
   number are in the lower half of the screen, and work by touch. The page fits a phone, and a button
   in the sheet stays still while the result changes. A scroll that starts on a control changes nothing.
 - **By examples:** the heights of the vessels and the widths of the bars, refused entries, moving
-  services, Redo, damaged saves, and links.
+  services, Redo, damaged saves, links, a double tap on Mark done, the rows of "This also moves", and
+  that the vessels' names and numbers are whole.
 
 ## The owner's decisions
 
@@ -121,8 +143,14 @@ a plan is built without a proof, as after a move.
   no allocation. Two deployments at once aren't covered.
 - The limit is from 1 to 999,999, and a service's numbers are from 1 to 9,999. A name has 1 to 40
   characters, and no two are the same, ignoring case, extra spaces and invisible characters.
-- "Runs today" is from 0 to 9,999, whatever the service needs or would like. It can be cleared, and is
-  blank in a new service, and in a save or a link from before it was added.
+- "Runs today" is from 0 to 9,999, whatever the service needs or would like. Emptying its field clears
+  it, and + then gives 0. It's blank in a new service, and in a save or a link from before it was added.
+- While any is blank, the summary says nothing of the rollout.
+- Names that tie are compared letter by letter, so "Api 10" comes before "Api 2", and "É" is among the Es.
+- After a mark, the next Mark done is off for 0.6 seconds. If another tab, or a limit that was only typed,
+  changes which service is first or its sizes just as you press, nothing is marked.
+- A vessel's name wraps, and is never shortened. If the vessels don't all fit, a whole number of them
+  shows, and a button such as "7 more" counts the rest on each side.
 - Wherever a name comes from, a tab or a line break in it becomes a space, and other control characters
   and direction overrides are dropped. An invisible name in a save or a link becomes "Service 3".
 - The page never offers a limit that it would refuse. A card then says "Stays at 50 even at the highest
@@ -145,4 +173,5 @@ results are cards built round a large number and a sentence, with no columns to 
 ## The code
 
 In site/src, `water` and `filling` work out the shares, and `allocation`, `wording` and `message`
-explain them. `plan` and `names` cover what's entered, `state` keeps it, and `views/` draws it.
+explain them. `rollout` plans a step for each `change`, and `restarts` chooses which have to be
+restarts. `plan` and `names` cover what's entered, `state` keeps it, and `views/` draws it.
