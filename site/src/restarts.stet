@@ -56,6 +56,11 @@ pub fn choose_restarts(cuts: [Change], room: Int) -> Choice {
     place = redeployed.partition_point(other => restart_order(cut) < restart_order(other))
     redeployed.insert(place, cut)
     yet_to_free += cut.freed()
+
+    // These two steps only spare the prover a long search.
+    prove before == before[..place] + before[place..]
+    prove yet_to_free == freed_by(redeployed)
+
     if yet_to_free + cut.new_total() > room {
       largest = redeployed.remove(redeployed.size - 1)
       yet_to_free -= largest.freed()
