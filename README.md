@@ -10,16 +10,27 @@ It has been tried only in Chromium, and not on a real phone.
     stet test --scripts  # runs the tests, some of which need Chromium
     stet release         # writes the site to site/dist
 
+## An open question
+
+**May "Room for 3 more instances" leave too little for a deploy?** The ticket counts extra instances
+out of the spare connections alone. But a service that grows also costs more to redeploy, and the brief
+says that the limit holds even during the costliest deployment. Where the two clash, the page keeps the
+brief's rule, and gives the lower figure. Take Web, with 2 instances, a share of 50 and 50 spare, in the
+ticket's case 4 at a limit of 272. A third instance would fit, but its next deploy would peak at 322. So
+it has no room until the limit is 322. None of the ticket's own figures is affected.
+
 ## Using it
 
 Set the **connection limit** to what the services may use between them, leaving out any connections
 that you keep for yourself. Tap **Adjust**, or a vessel, to set a service's instances, the least that
 each can run on, and what each would like. Each card gives the pool size per instance, a sentence on
-what capped it, and the limit at which it would grow. **Copy summary** and **Copy link** are for the
-teams. The plan is kept in your browser, and **Undo** works until you reload.
+what capped it, the limit at which it would grow, and how many more instances it has room for. **Copy
+summary** and **Copy link** are for the teams. The plan is kept in your browser, and **Undo** works
+until you reload.
 
 Give each service the size that it **runs today**, and **the rollout** lists the steps to take. Carry
-out the first, and tap **Mark done**, which sets what that service runs to its share.
+out the first, and tap **Mark done**, which sets what that service runs to its share. While there are
+steps, a button above the cards, such as **Rollout: 4 steps**, scrolls to them.
 
 ## The rules
 
@@ -30,6 +41,12 @@ The brief leaves the tie-break open. Here, **services with fewer instances go fi
 equally many rise together or not at all.** At the first step that doesn't fit, the rest stays spare,
 even if a service further back in line could have used it. That can leave connections idle, but
 nobody runs ahead, no name is favored, and a higher limit never shrinks a pool.
+
+**A service's room** is the most whole instances that it could add, each at its share, out of the spare
+connections. It may use the last of them, but has to leave enough to run double at its new size, and
+can't pass 9,999 instances. That assumes that everyone runs their share, and that only this service
+grows. "Runs today" plays no part, and there's no such figure during a shortfall. It's only advice:
+changing a service's instances works out the shares afresh.
 
 **The rollout** has one step for each service whose share differs from what it runs today. In a
 *redeploy*, old and new instances overlap, so it peaks at everything in pools plus the service's new
