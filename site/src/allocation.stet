@@ -1,10 +1,11 @@
-// Works out why the shares came out as they did, so that each can be defended.
+// Works out why the shares came out as they did, so that each can be defended, and how far each
+// service could scale.
 import ./filling { allocate }
 import ./promises {
   cannot_rise, has_no_complaint, is_next_in_line, is_next_step, is_true_of, leaves_spare,
   raise_needs, total_if_raised,
 }
-import ./service { Limit, Service, max_services }
+import ./service { Limit, Service, max_count, max_services }
 import ./share { Share, in_use, peak, reserve }
 
 part proofs/allocation
@@ -78,6 +79,17 @@ pub fn Allocation.cap(self, share: Share) -> Cap {
   if turn.takers.has(share) { return :next_in_line(turn) }
   if share.per_instance == turn.level { return :waiting(turn) }
   if share.per_instance == share.service.minimum { :at_minimum(turn) } else { :ahead(turn) }
+}
+
+// How many more instances this service could run at its share, if no other grew.
+pub fn Allocation.room(self, share: Share) -> Int {
+  out_of_spare = @spare / share.per_instance
+
+  // Once it outgrows what's held back, each instance takes its share again for a deploy.
+  unused_in_its_deploy = @spare + reserve(@shares) - share.total()
+  still_deployable = unused_in_its_deploy / (2 * share.per_instance)
+
+  min(min(out_of_spare, still_deployable), max_count - share.service.instances)
 }
 
 // Every fact that a share's sentence is built from is true, and every figure is exact.

@@ -54,6 +54,19 @@ pub fn outlook(services: [Service], sizes: [Int], at: Int) -> Text {
   "Stays at {sizes[at]} even at the highest limit, 999,999"
 }
 
+// Adds one instance at a time to the service at `at`, for as long as every deployment fits.
+pub fn room(services: [Service], sizes: [Int], limit: Int, at: Int) -> Int {
+  var pools = totals(services, sizes), added = 0
+  while services[at].instances + added < 9_999 {
+    pools[at] += sizes[at]
+    running = pools.sum()
+    if pools.any(doubled => running + doubled > limit) { break }
+    added += 1
+  }
+
+  added
+}
+
 pub data Reason { verdict: Text, sentence: Text }
 
 pub fn reason(services: [Service], sizes: [Int], limit: Int, at: Int) -> Reason {
