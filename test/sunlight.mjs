@@ -6,7 +6,7 @@ import { act, measureTexts } from "./sunlight/in_page.mjs";
 
 // This is WCAG's stricter ratio for small text. Here it's asked of large text too.
 const leastContrast = 7;
-const leastPixels = { number: 40, sentence: 16, rollout: 16, other: 13 };
+const leastPixels = { number: 40, sentence: 16, room: 16, rollout: 16, other: 13 };
 
 const phones = [
   { width: 320, scheme: "light" },
@@ -84,6 +84,9 @@ function* faultsOn(texts, numbers) {
   if (count("number") !== numbers || count("sentence") < numbers) {
     yield `there are ${count("number")} large numbers and ${count("sentence")} sentences`;
   }
+
+  // Each large number has a line on its room, and they share one remark.
+  if (count("room") !== numbers + Math.min(numbers, 1)) yield `${count("room")} texts are about room`;
 }
 
 await withChromium(process.env.SITE, async (open) => {

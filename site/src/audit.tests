@@ -6,6 +6,9 @@ import ./helpers { least_limit }
 import ./plan { Plan }
 import ./service { Service }
 
+const assumptions = "The figures for more instances assume that everyone runs their share, and that "
+  + "only one service grows. They leave it enough to redeploy."
+
 pub fn audit_screen(tab: BrowserTab, plan: Plan) {
   expect tab.texts(css(".pool h3")) == plan.services.map(service => as_shown(service.name))
   expect tab.texts(css(".asked")) == plan.services.map(asked)
@@ -68,6 +71,8 @@ fn audit_cards(tab: BrowserTab, plan: Plan, sizes: [Int]) {
   expect tab.texts(css(".pool .verdict")) == reasons.map(reason => reason.verdict)
   expect tab.texts(css(".pool .reason")) == reasons.map(reason => as_shown(reason.sentence))
   expect tab.texts(css(".pool .outlook")) == hungry.map(at => by_hand.outlook(services, sizes, at))
+  expect tab.texts(css(".pool .room")) == positions.map(at => room_line(plan, sizes, at))
+  expect tab.texts(css(".assumes")) == List.filled(min(sizes.size, 1), "{assumptions}")
   expect tab.texts(css(".pool .total"))
     == by_hand.totals(services, sizes).map(pool => "{pool.with_noun("connection")} in all")
   expect tab.texts(css(".vessel .figure"))
@@ -76,6 +81,14 @@ fn audit_cards(tab: BrowserTab, plan: Plan, sizes: [Int]) {
   // An open sheet says just what its service's card does.
   open = open_place(tab, plan) else return
   expect tab.texts(css(".editor .result")) == [tab.texts(css(".pool .result"))[open]]
+}
+
+fn room_line(plan: Plan, sizes: [Int], at: Int) -> Text {
+  match by_hand.room(plan.services, sizes, plan.limit, at) {
+    0 => "No room for another instance"
+    1 => "Room for 1 more instance"
+    several => "Room for {several.with_commas()} more instances"
+  }
 }
 
 fn audit_totals(tab: BrowserTab, plan: Plan, sizes: [Int]) {
@@ -167,7 +180,7 @@ fn audit_shortfall(tab: BrowserTab, plan: Plan) {
   accounted_for = ".pool h3, .asked, .pool .today, .marks small, .shortfall > *, .no-size, "
     + ".pools-today, .remark, .toast, .pools [aria-live]"
   expect digits_in(tab, "body") == digits_in(tab, accounted_for)
-  expect tab.count(css(".vessel, .bar")) == 0
+  expect tab.count(css(".vessel, .bar, .room, .assumes")) == 0
 }
 
 // Copies the summary, so no dialog may be open.
@@ -193,11 +206,12 @@ pub fn audit_summary(tab: BrowserTab, plan: Plan) {
   entries = List.filled_by(sizes.size, at => {
     "{services[at].name}: {sizes[at]} per instance, on {services[at].instances.with_noun("instance")}.\n"
       + by_hand.reason(services, sizes, limit, at).sentence
+      + "\n{room_line(plan, sizes, at)}."
   })
 
   expect summary
     == "Of the database's {limit.with_noun("connection")}: {budget(plan, sizes).join(", ")}.\n\n"
-      + "{entries.join("\n\n")}{rollout}\n\nPlease deploy one service at a time."
+      + "{entries.join("\n\n")}\n\n{assumptions}{rollout}\n\nPlease deploy one service at a time."
 }
 
 fn size_in_headline(line: Str) -> Int? {

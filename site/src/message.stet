@@ -39,9 +39,10 @@ fn allocation_summary(allocation: Allocation, limit: Int) -> Text {
     + "pools, {reserve(shares).with_commas()} for a deploy, {allocation.spare.with_commas()} spare."
   for share in shares {
     text.add("\n\n{headline(share)}\n{wording.explanation(allocation, share)}")
+    text.add("\n{wording.room(allocation, share)}.")
   }
 
-  text
+  "{text}\n\n{wording.room_assumes}"
 }
 
 fn headline(share: Share) -> Text {

@@ -2,15 +2,19 @@ import ./helpers { Sketch, services_of, sketched, two_apis }
 import ./plan { sample }
 import ./service { Limit }
 
-test "a summary has the budget, and each pool size with its reason" {
+test "a summary has the budget, and each pool size with its reason and room" {
   expect summary(Plan { limit: 30, services: services_of([(1, 10, 10), (3, 1, 3)]) }) == """
     Of the database's 30 connections: 19 in pools, 10 for a deploy, 1 spare.
 
     A: 10 per instance, on 1 instance.
     Only its own request caps it: it has the 10 that it would like.
+    No room for another instance.
 
     B: 3 per instance, on 3 instances.
     Only its own request caps it: it has the 3 that it would like.
+    No room for another instance.
+
+    The figures for more instances assume that everyone runs their share, and that only one service grows. They leave it enough to redeploy.
 
     Please deploy one service at a time.
     """

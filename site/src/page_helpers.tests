@@ -13,6 +13,11 @@ pub fn enter(tab: BrowserTab, label: Str, text: Str) {
 // The large numbers, from the top of the list down.
 pub fn sizes(tab: BrowserTab) -> Text { tab.texts(css(".pool .size strong")).join(" ") }
 
+pub fn summary_of(tab: BrowserTab) -> Text {
+  tab.click("Copy summary")
+  tab.copied() else panic("nothing was copied")
+}
+
 // Reads a style such as "height: 45.4%", and rounds it.
 pub fn percent_of(tab: BrowserTab, selector: Str) -> Int {
   style = tab.attribute(css(selector), "style") else panic("{selector} has no style")

@@ -74,6 +74,16 @@ pub fn outlook(services: [Service], share: Share) -> Text {
   }
 }
 
+pub fn room(allocation: Allocation, share: Share) -> Text {
+  match allocation.room(share) {
+    0 => "No room for another instance"
+    extra => "Room for {extra.with_noun("more instance", "more instances")}"
+  }
+}
+
+pub const room_assumes = "The figures for more instances assume that everyone runs their share, "
+  + "and that only one service grows. They leave it enough to redeploy."
+
 pub fn connections(count: Int) -> Text { count.with_noun("connection", "connections") }
 
 pub fn instances(count: Int) -> Text { count.with_noun("instance", "instances") }

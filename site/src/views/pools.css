@@ -7,6 +7,7 @@
   margin-block: -0.5rem;
 }
 
+.assumes { color: var(--soft-ink); line-height: 1.35 }
 .heading button { min-height: 2.75rem; color: var(--deep); font-weight: 700 }
 
 /* A sortable row has no box of its own here, and its handle sits in the corner of the card. */
@@ -82,4 +83,5 @@ button.add { border-style: dashed }
 .facts { display: grid; line-height: 1.4 }
 .verdict { color: var(--tone); font-size: 1.1rem; font-weight: 800 }
 .reason { grid-column: 1 / -1; font-size: 1.05rem; line-height: 1.35 }
+.room { grid-column: 1 / -1; font-weight: 700; line-height: 1.35 }
 .no-size { margin-top: 0.6rem; color: var(--short); font-weight: 700 }

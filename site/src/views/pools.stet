@@ -28,6 +28,7 @@ pub view Pools() {
         <button class="link" on.click={clear()}>"Clear all"</button>
       }
     </div>
+    if not state.shares.is_empty() { <p class="assumes">{wording.room_assumes}</p> }
     <Sortable
       items={state.current.services}
       id={service => service.id}
@@ -92,5 +93,6 @@ view PoolSize(allocation: Allocation, share: Share) {
       }
     </div>
     <p class="reason">{wording.explanation(allocation, share)}</p>
+    <p class="room">{wording.room(allocation, share)}</p>
   </div>
 }

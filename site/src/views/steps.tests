@@ -2,7 +2,7 @@ import json
 import test_tabs { BrowserTab, css, open_tab, wait }
 import ../audit { audit_screen, audit_summary }
 import ../helpers { running, services_of }
-import ../page_helpers { enter, open_plan, sizes, todays }
+import ../page_helpers { enter, open_plan, sizes, summary_of, todays }
 import ../plan { Plan, sample }
 
 with test_tabs
@@ -15,11 +15,6 @@ const sample_steps: List<Text> = [
 ]
 
 fn steps_on(tab: BrowserTab) -> List<Text> { tab.texts(css(".step")) }
-
-fn summary_of(tab: BrowserTab) -> Text {
-  tab.click("Copy summary")
-  tab.copied() else panic("nothing was copied")
-}
 
 test "the sample has four steps, on the page and in the summary" {
   tab = open_tab("/")
