@@ -9,7 +9,7 @@ import ./views/pools { Pools }
 import ./views/rules { Rules }
 import ./views/sending { LinkOffer, Sending }
 import ./views/shortfall { Shortfall }
-import ./views/steps { Steps }
+import ./views/steps { Steps, StepsButton }
 import ./views/vessels { Vessels }
 
 view Page() {
@@ -45,6 +45,7 @@ view Page() {
         }
       </div>
       <div class="details">
+        <StepsButton/>
         <Pools/>
         if not state.current.services.is_empty() { <Steps/> }
         if state.allocated is some(allocation) and not allocation.shares.is_empty() {

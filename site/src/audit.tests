@@ -124,6 +124,10 @@ fn audit_rollout(tab: BrowserTab, plan: Plan) {
 
   shown = tab.texts(css(".rollout > p, .rollout .number, .rollout li p"))
   expect shown.join(" ") == as_shown(lines.join(" "))
+
+  steps = tab.count(css(".step"))
+  expect tab.texts(css(".to-rollout"))
+    == List.filled(min(steps, 1), "Rollout: {steps.with_noun("step")}")
 }
 
 // What both the page and the summary should say of the rollout.

@@ -138,6 +138,37 @@ test "a double tap on Mark done marks one step, and presses nothing else" {
   }
 }
 
+// Whether today's total and the whole first step are on the screen, above the limit's control.
+fn is_rollout_in_sight(tab: BrowserTab) -> Bool {
+  wait(1s)
+  first = tab.bounding_box(css(".rollout li:first-child"))
+  tab.bounding_box(css(".pools-today")).y >= 0.0
+    and first.y + first.height <= tab.bounding_box(css(".limit")).y
+}
+
+test "a tap on the button above the cards brings the rollout into sight, and changes nothing" {
+  (width, height) = each((320, 568), (390, 844))
+  tab = open_phone(width, height)
+  address = tab.address()
+  expect tab.bounding_box("Rollout: 4 steps").y < tab.bounding_boxes(css(".pool"))[0].y
+  for _ in 0..2 {
+    expect not is_rollout_in_sight(tab)
+    tab.tap("Rollout: 4 steps")
+    expect is_rollout_in_sight(tab)
+    tab.scroll_by(css("body"), 0.0, -9000.0)
+  }
+
+  expect tab.is_disabled("Undo") and tab.stored(:local, "plan") is none and tab.address() == address
+}
+
+// At 655 the cards are shorter, so the rollout moves up as the limit is entered.
+test "it does so too if the tap enters a typed limit" {
+  tab = open_phone(320, 568)
+  tab.type("Connection limit", "655")
+  tab.tap("Rollout: 4 steps")
+  expect is_rollout_in_sight(tab) and sizes(tab) == "20 16 18 5 22"
+}
+
 // Puts a finger on a control of `part`, off its middle, and moves it that far.
 fn swipe(tab: BrowserTab, part: Str, control: BoundingBox, right: F64, down: F64) {
   frame = tab.bounding_box(css(part))

@@ -40,7 +40,7 @@ export function measureTexts(screenWidth) {
 
   function kindOf(element) {
     if (element.matches(".size strong")) return "number";
-    if (element.closest(".rollout")) return "rollout";
+    if (element.closest(".rollout, .to-rollout")) return "rollout";
     if (element.matches(".room, .assumes")) return "room";
     return element.matches(".reason, .no-size") ? "sentence" : "other";
   }

@@ -1,4 +1,6 @@
 .rollout, ol, .method { display: grid; grid-template-columns: minmax(0, 1fr); gap: 0.75rem }
+.rollout { scroll-margin-top: 0.75rem }
+.to-rollout { margin-bottom: -1.25rem }
 .pools-today, .remark, li { font-size: 1.05rem; line-height: 1.35 }
 .pools-today, .settled, .outage { font-weight: 700 }
 .over, .restart { color: var(--short) }

@@ -20,8 +20,22 @@ action mark_done(change: Change) {
   await sleep(double_tap_gap)
 }
 
+// The focus goes too, so that a keyboard or a screen reader carries on from the rollout.
+fn go_to_rollout() {
+  Window.focus("rollout")
+  Window.scroll_to("rollout")
+}
+
+pub view StepsButton() {
+  if state.rollout is :planned(_, steps) and not steps.is_empty() {
+    <button class="large to-rollout" on.click={go_to_rollout()}>
+      "Rollout: {steps.size.with_noun("step")}"<Icon name={icons.arrow_down}/>
+    </button>
+  }
+}
+
 pub view Steps() {
-  <section class="rollout" aria-label="The rollout" tabindex="-1">
+  <section id="rollout" class="rollout" aria-label="The rollout" tabindex="-1">
     <h2>"The rollout"</h2>
     match state.rollout {
       :unknown(blank) => <p class="remark">{wording.blanks(blank)}</p>

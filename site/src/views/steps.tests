@@ -100,6 +100,33 @@ test "after the last mark nothing needs to change, and Undo takes back one mark"
   expect steps_on(tab) == sample_steps[3..]
 }
 
+test "the button above the cards counts the steps, and goes with the last" {
+  tab = open_tab("/")
+  for label in ["Rollout: 4 steps", "Rollout: 3 steps", "Rollout: 2 steps", "Rollout: 1 step"] {
+    expect tab.texts(css(".to-rollout")) == [label]
+    mark_first(tab)
+  }
+
+  expect tab.count(css(".to-rollout")) == 0
+}
+
+test "there's no such button during a shortfall, or while a size is blank" {
+  tab = open_tab("/")
+  (label, entry) = each(("Connection limit", "111"), ("Runs today", ""))
+  if label == "Runs today" { tab.click("Adjust Mailer") }
+  expect tab.count(css(".to-rollout")) == 1
+  enter(tab, label, entry)
+  expect tab.count(css(".to-rollout")) == 0
+}
+
+test "a keyboard goes on from that button to the first step" {
+  tab = open_tab("/")
+  tab.press_in("Rollout: 4 steps", "enter")
+  wait(1s)
+  tab.press("tab")
+  expect tab.is_focused("Mark done")
+}
+
 test "a mark is undone apart from a change to the same service just before or after it" {
   tab = open_tab("/")
   nudge: List<Text> = ["Adjust Storefront", "Increase Runs today", "Done"]
