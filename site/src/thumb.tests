@@ -119,21 +119,25 @@ test "a second tap on Done lands on the slider, and leaves the limit alone" {
   expect tab.value("Connection limit") == "400"
 }
 
+// Taps twice at one place on the screen, whatever has come to be there by the second time.
+fn double_tap(tab: BrowserTab, place: BoundingBox) {
+  for _ in 0..2 {
+    frame = tab.bounding_box(css("body"))
+    (x, y) = (place.x + place.width / 2.0, place.y + place.height / 2.0)
+    tab.finger_down(css("body"), x - frame.x, y - frame.y)
+    tab.finger_up()
+    wait(200ms)
+  }
+
+  wait(1s)
+}
+
 test "a double tap on Mark done marks one step, and presses nothing else" {
   (width, height) = each((320, 568), (390, 844))
   tab = open_phone(width, height)
   for left in reverse 0..4 {
     tab.hover("Mark done")  // This scrolls to it.
-    button = tab.bounding_box("Mark done")
-    for _ in 0..2 {
-      frame = tab.bounding_box(css("body"))
-      (x, y) = (button.x + button.width / 2.0, button.y + button.height / 2.0)
-      tab.finger_down(css("body"), x - frame.x, y - frame.y)
-      tab.finger_up()
-      wait(200ms)
-    }
-
-    wait(1s)
+    double_tap(tab, tab.bounding_box("Mark done"))
     expect tab.count(css(".step")) == left and tab.count(css(".toast, dialog")) == 0
   }
 }
@@ -159,6 +163,23 @@ test "a tap on the button above the cards brings the rollout into sight, and cha
   }
 
   expect tab.is_disabled("Undo") and tab.stored(:local, "plan") is none and tab.address() == address
+}
+
+// For half a second, Stet drops a tap on a control that has taken the place of the one just tapped.
+test "a double tap on it marks nothing, though Mark done comes up under the thumb" {
+  (width, height) = each((320, 568), (390, 844))
+  tab = open_phone(width, height)
+  tab.tap("Rollout: 4 steps")
+  wait(1s)
+  landing = tab.bounding_box("Mark done")
+  tab.scroll_by(css("body"), 0.0, tab.bounding_box("Rollout: 4 steps").y - landing.y)
+  wait(1s)
+  expect (tab.bounding_box("Rollout: 4 steps").y - landing.y).abs() < 2.0
+
+  double_tap(tab, landing)
+  expect is_rollout_in_sight(tab) and tab.count(css(".step")) == 4 and tab.is_disabled("Undo")
+  tab.tap("Mark done")
+  expect tab.count(css(".step")) == 3
 }
 
 // At 655 the cards are shorter, so the rollout moves up as the limit is entered.
