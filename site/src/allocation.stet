@@ -2,10 +2,10 @@
 // service could scale.
 import ./filling { allocate }
 import ./promises {
-  cannot_rise, has_no_complaint, is_next_in_line, is_next_step, is_true_of, leaves_spare,
-  raise_needs, total_if_raised,
+  cannot_rise, fits_grown, has_no_complaint, is_next_in_line, is_next_step, is_true_of,
+  leaves_spare, raise_needs, total_if_raised,
 }
-import ./service { Limit, Service, max_count, max_services }
+import ./service { Limit, Service, max_count, max_limit, max_services }
 import ./share { Share, in_use, peak, reserve }
 
 part proofs/allocation
@@ -83,6 +83,9 @@ pub fn Allocation.cap(self, share: Share) -> Cap {
 
 // How many more instances this service could run at its share, if no other grew.
 pub fn Allocation.room(self, share: Share) -> Int {
+  require 0 <= @spare <= max_limit
+  claim never panics
+
   out_of_spare = @spare / share.per_instance
 
   // Once it outgrows what's held back, each instance takes its share again for a deploy.
@@ -129,4 +132,23 @@ pub proof fn every_reason_is_true(services: [Service], limit: Limit, shares: Lis
       cap_is_true(allocation, turn, share)
     }
   }
+}
+
+// "Room for 3 more instances" is safe and exact: any number up to 3 fits, and no greater one does.
+pub proof fn the_room_is_exact(
+  services: [Service],
+  limit: Limit,
+  shares: List<Share>,
+  at: Int,
+  extra: Int,
+) {
+  require services.size <= max_services and allocate(services, limit) == :shared(shares)
+  require 0 <= at < shares.size and extra >= 0
+
+  spec allocation = Allocation(shares, limit)
+  spec room = allocation.room(shares[at])
+
+  claim room >= 0 and room * shares[at].per_instance <= allocation.spare
+  claim (extra <= room)
+    == (services[at].instances + extra <= 9_999 and fits_grown(shares, at, extra, limit))
 }

@@ -6,8 +6,8 @@ import ./helpers { least_limit }
 import ./plan { Plan }
 import ./service { Service }
 
-const assumptions = "The figures for more instances assume that everyone runs their share, and that "
-  + "only one service grows. They leave it enough to redeploy."
+const assumptions = "The figures for more instances assume that everyone runs their share, "
+  + "and that only one service grows. They leave it enough to redeploy."
 
 pub fn audit_screen(tab: BrowserTab, plan: Plan) {
   expect tab.texts(css(".pool h3")) == plan.services.map(service => as_shown(service.name))

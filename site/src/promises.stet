@@ -109,6 +109,16 @@ pub spec fn stops(turn: Turn, share: Share, allocation: Allocation) -> Bool {
     and turn.running + turn.held_back > allocation.spare >= 0
 }
 
+// Every deployment stays within the limit once the service at `at` has `extra` more instances, each
+// at its share.
+pub spec fn fits_grown(shares: [Share], at: Int, extra: Int, limit: Int) -> Bool {
+  added = extra * shares[at].per_instance
+  every deploying in 0..shares.size {
+    doubled = if deploying == at { added } else { 0 }
+    open_during(shares, shares[deploying]) + added + doubled <= limit
+  }
+}
+
 pub spec fn differ_only_today(services: [Service], others: [Service]) -> Bool {
   others.size == services.size and every i in 0..services.size {
     others[i] == Service { ..services[i], today: others[i].today }
