@@ -88,6 +88,9 @@ filling.stet.
   instance is to run, and the rest is for a deploy.
 - In "Gets 12 at a limit of 430", the page accepts that limit, it gives just 12, and no lower limit
   gives the service more than it has. If no limit is promised, none that the page accepts would help.
+- In "Room for 3 more instances", adding up to 3 at the service's share keeps every deployment within
+  the limit, its own included, takes no more than is spare, and doesn't pass 9,999 instances. One more
+  would take some deployment over the limit, or pass 9,999. The same goes for "No room".
 
 These hold for `roll_out` in [rollout.stet](site/src/rollout.stet), for every plan that the page accepts.
 
@@ -127,21 +130,24 @@ a plan is built without a proof, as after a move.
   changes. On longer ones too, taking the first step leaves the rest as they were.
 - **The screen and the summary.** An [audit](site/src/audit.tests) reads them back. The pool sizes have
   to fit every deployment and match the model, and during a shortfall there may be none anywhere.
-  The steps and their outage warnings have to match their model too.
+  The steps and their outage warnings have to match their model too, and the rollout's button has to
+  count them. The card, the sheet and the summary have to give the room that a model finds by adding
+  one instance at a time.
   It runs on generated plans, on generated changes in two tabs, and during random use, where it reads
   the screen after every step and the summary after every tenth.
 - **A sleeping tab.** One that missed another's save ends up like one that heard it, after each kind of
   change. If two tabs save within a few milliseconds, one change can still be lost.
 - **Sunlight.** On eighteen screens, in light and dark mode, [a script](test/sunlight.mjs) finds each
-  pool size bold and at least 40 pixels high, its sentence and the rollout at least 16, and all text at
-  least 13, with a contrast of 7 to 1. That leaves out disabled buttons, icons and drawings. Figures are
-  drawn in order, even beside a right-to-left name.
+  pool size bold and at least 40 pixels high, its sentence, its room and the rollout at least 16, and
+  all text at least 13, with a contrast of 7 to 1. That leaves out disabled buttons, icons and drawings.
+  Figures are drawn in order, even beside a right-to-left name.
 - **A thumb.** Every control is at least 44 pixels each way. On an upright phone, those that adjust a
   number are in the lower half of the screen, and work by touch. The page fits a phone, and a button
   in the sheet stays still while the result changes. A scroll that starts on a control changes nothing.
 - **By examples:** the heights of the vessels and the widths of the bars, refused entries, moving
-  services, Redo, damaged saves, links, a double tap on Mark done, the rows of "This also moves", and
-  that the vessels' names and numbers are whole.
+  services, Redo, damaged saves, links, a double tap on Mark done, the rows of "This also moves", that
+  the vessels' names and numbers are whole, and that the rollout's button brings the first step into
+  sight and changes nothing, even on a double tap.
 
 ## The owner's decisions
 
@@ -152,7 +158,8 @@ a plan is built without a proof, as after a move.
 - **A link replaces the one plan, after asking.** Undo brings yours back, but only until a reload.
 - **A crash may lose the last changes,** up to a minute of them.
 - The tie-break, the shortfall's deployment room, the ranges, the handling of duplicate names, and the
-  sunlight and thumb sizes all stand as they're given here. Those sizes cover the rollout too.
+  sunlight and thumb sizes all stand as they're given here. Those sizes cover the rollout and the
+  room too.
 
 ## Smaller decisions
 
@@ -163,6 +170,9 @@ a plan is built without a proof, as after a move.
 - "Runs today" is from 0 to 9,999, whatever the service needs or would like. Emptying its field clears
   it, and + then gives 0. It's blank in a new service, and in a save or a link from before it was added.
 - While any is blank, the summary says nothing of the rollout.
+- What the room assumes is said above the cards, and after the last service in the summary. The sheet
+  doesn't repeat it.
+- The rollout's button takes the focus to the rollout. Like any press, it enters a limit that was only typed.
 - Names that tie are compared letter by letter, so "Api 10" comes before "Api 2", and "É" is among the Es.
 - After a mark, the next Mark done is off for 0.6 seconds. If another tab, or a limit that was only typed,
   changes which service is first or its sizes just as you press, nothing is marked.
@@ -190,5 +200,6 @@ results are cards built round a large number and a sentence, with no columns to 
 ## The code
 
 In site/src, `water` and `filling` work out the shares, and `allocation`, `wording` and `message`
-explain them. `rollout` plans a step for each `change`, and `restarts` chooses which have to be
-restarts. `plan` and `names` cover what's entered, `state` keeps it, and `views/` draws it.
+explain them and give each service's room. `rollout` plans a step for each `change`, and `restarts`
+chooses which have to be restarts. `plan` and `names` cover what's entered, `state` keeps it, and
+`views/` draws it.
