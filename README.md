@@ -61,59 +61,67 @@ sizes change nobody's share, and reordering the services changes no step.
 
 ### Proved
 
-These hold for `allocate` in [filling.stet](site/src/filling.stet), for every plan that the page
-accepts. [promises.stet](site/src/promises.stet) defines their terms apart from the code.
+These hold for every plan that the page accepts. [promises.stet](site/src/promises.stet) defines their
+terms apart from the code.
+
+**The shares,** in [filling.stet](site/src/filling.stet):
 
 - Each service gets one whole number for all of its instances, from its minimum to what it would like.
-- The shares stay within the limit, whichever one service is running double.
-- There's no allocation exactly when the minimums can't get through some deployment, and the
-  shortfall is then exact.
-- Reordering the services changes nobody's share, nor the shortfall.
-- A service that wants more is outdone only by another's minimum, or by one connection per instance
-  that went to a service with fewer instances.
-- Nobody who wants more could have one more, along with everyone whose turn comes as soon, without
-  some deployment going over the limit.
+- Once everyone runs their share, any one service can run double without passing the limit.
+- There's a shortfall just when the minimums leave too little for some deployment, and its size is exact.
+- Reordering the services, or changing what they run today, changes no share and no shortfall.
+- If a service wants more, no other gets more per instance than it does, unless that's the other's
+  minimum, or the other has fewer instances and is just one ahead.
+- No service that wants more could have one more without some deployment passing the limit, given that
+  those level with it or ahead of it in line would have to rise too.
 - Raising the limit never lowers a share.
-- Working out the shares always ends, and never panics.
+- Working out the shares always ends, and never crashes.
 
-These hold for the facts that explain those shares, in [allocation.stet](site/src/allocation.stet) and
-filling.stet.
+**The reasons and the room,** in [allocation.stet](site/src/allocation.stet) and filling.stet:
 
 - Each share's reason is true: it has all it asked for, is held at a minimum above the waterline, won
   the tie-break, is next in line, or waits behind services with fewer instances.
-- The services that are said to be next in line are all that are, and they stand at the waterline.
-  Only a minimum is more than one above it.
-- What's spare is just what the costliest deployment leaves. The next step's cost is just what it
-  would add to the costliest deployment, and is more than is spare. One connection for each rising
-  instance is to run, and the rest is for a deploy.
-- In "Gets 12 at a limit of 430", the page accepts that limit, it gives just 12, and no lower limit
-  gives the service more than it has. If no limit is promised, none that the page accepts would help.
-- In "Room for 3 more instances", adding up to 3 at the service's share keeps every deployment within
-  the limit, its own included, takes no more than is spare, and doesn't pass 9,999 instances. One more
-  would take some deployment over the limit, or pass 9,999. The same goes for "No room".
+- The right services are picked as next in line, and they stand at the waterline. A share is more than
+  one above the waterline only if it's that service's minimum.
+- What's spare is just what the costliest deployment leaves.
+- The next rise costs more than is spare. Its cost is exact, and so are the parts "to run" and "for a
+  deploy".
+- "Gets 12 at a limit of 430" is exact. The page accepts that limit, it gives just 12, and no lower
+  limit gives the service more than it has. If a service wants more and is promised no limit, none that
+  the page accepts would help.
+- "Room for 3 more instances" is exact, if everyone runs the share shown and only this service grows.
+  Adding up to 3 takes no more than is spare, keeps every deployment within the limit, its own included,
+  and doesn't pass 9,999 instances. One more would pass the limit in some deployment, or pass 9,999.
+  The same goes for "No room".
 
-These hold for `roll_out` in [rollout.stet](site/src/rollout.stet), for every plan that the page accepts.
+**The rollout,** in [rollout.stet](site/src/rollout.stet):
 
-- There's a rollout exactly when no size is blank and the minimums fit. The list of blanks is exact,
-  and so is today's total.
-- Each service whose size differs has just one step, from what it runs today to its share, and there
-  are no other steps.
-- Following them, no redeploy passes the limit, and every restart is a cut. Each peak is exact, as is
-  what's left in pools.
-- No safe order, with one step for each service that changes, has fewer restarts.
-- Reordering the services changes no step. Today's sizes change no share, nor the shortfall, which is
-  claimed in filling.stet.
-- Planning always ends, and never panics.
+- There's a rollout just when no "Runs today" is blank and there's no shortfall. The list of blanks is
+  exact, and so is today's total.
+- Each service that doesn't run its share has one step, from today's size to that share. There are no
+  other steps.
+- Taken in order and one at a time, no redeploy passes the limit, and every restart is a cut. Each peak
+  is exact, as is what's left in pools.
+- No safe order with one step for each of those services has fewer restarts. That isn't the fewest
+  outages: restarting another service, or resizing one in two steps, can sometimes avoid an outage.
+- Reordering the services changes no step.
+- Planning always ends, and never crashes.
 
-In [plan.stet](site/src/plan.stet), adding, adjusting or removing a service, or mending a save or a
-link, never leaves two services with one id or one name, nor a name that's invisible, or that has a
-line break or a direction override in it.
+The rollout takes each service's instances to be those that run now. If you lower that number, stop the
+extra instances before you follow the steps, or the real peaks will be higher than those shown.
 
-**The proofs stop at values.** They don't cover putting those into words, drawing them, or passing the
-right plan to the proved functions. Nor do they cover the slider's two marks, or which services are
-named as the costliest to deploy. Which names count as the same, or as plain, is only tested, as is
-that finding a free name ends. So is that each change to a plan does what was asked, and which of
-the safe orders with the fewest restarts is taken.
+**The names,** in [plan.stet](site/src/plan.stet): adding, adjusting or removing a service, or opening a
+save or a link, leaves each service with an id and a name of its own, and every name passes the page's
+test for a plain name. That test is meant to keep out invisible names, line breaks and characters that
+turn text backward. Whether it does is only tested, and it lets a blank Braille character through.
+
+**The proofs cover the calculations, and not the page around them.** These are only tested:
+
+- that what you type, tap or mark done changes the plan as you asked, and that the results are for that plan
+- the wording, the drawings, the summary and the outage warning
+- the slider's two marks, and the peaks and the costliest services under "If one of them redeploys"
+- which order is taken, when several have the fewest restarts
+- which names count as the same, and that the search for a free name ends
 
 ### Checked at run time
 
