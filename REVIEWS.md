@@ -51,3 +51,68 @@ a service's numbers are its instances, its share and what it runs today.
   a limit of 321, with 99 spare, Web has no room for an instance of 50, and Jobs has room for 23 and not
   24. The page's figures are the safe ones. It isn't rare: in the generated plans, over four in ten of
   the services that had room by the ticket's count were given less.
+
+## 2027-01-08, at 656362e
+
+A second review of the same code, so the two bugs above still stand. I left the figures alone, and
+drove the built page in Chromium where the first review didn't.
+
+- **Doing it twice.** Double taps and double clicks on Adjust, Add a service, Done, Remove, Raise the
+  limit, Clear all and the buttons of both questions. Only a mouse's got through, in bug 1.
+- **Saves and links.** Storage that's full or blocked, Back and Forward, a link in a second tab or over
+  an open sheet, links with stray endings or huge ids, and a link of 300 services with emoji names.
+- **Other ways in.** A mouse, moving a card and marking a step by keys, a phone turned sideways, tablets,
+  large text, and paging through 13 vessels.
+- **Random use.** Through 1,080 taps and entries, the limit and each card's instances, minimum and wish
+  matched the save. After each of the 18 runs, Undo led back to the sample, and Redo retraced it.
+
+I found three more bugs. None is in the calculations.
+
+### Bugs
+
+**1. A double click on Done or Remove changes the connection limit.** With a mouse, in a window under
+960 pixels wide, such as half of a laptop's screen. On the sample, at 900 by 800:
+
+1. Click Adjust on Search.
+2. Double-click the middle of Done.
+
+The sheet should close and leave the limit at 400, as it does after a finger's double tap, or in a
+wider window. Instead the limit becomes 501, and is saved, with no notice. The shares rise from 11, 10,
+11, 5 and 14 to 14, 13, 14, 5 and 14. Copy summary gives 344 in pools and 156 for a deploy, which is 500
+on a database that has 400. A double click on Remove sets the limit to 176. Its notice says that Undo
+brings Search back, but the first Undo brings back only the limit.
+
+**2. A plan that a link replaced can be lost for good, with no reload.**
+
+1. In tab A, on the sample, tap Copy link. Then rename Search to Mine, to have a plan of your own.
+2. Open the link in a new tab B, as one from a chat would open, and tap Open it. Undo is now off in A.
+3. Go back to A, which now shows the linked plan, and tap + on the limit. Undo is now off in B.
+
+README.md says that "Undo works until you reload", and of a link, that "Undo brings yours back, but only
+until a reload". Neither tab was reloaded, yet Undo in A takes back only the +, and the plan with Mine
+is in neither tab, nor in storage. A test shows that one tab isn't meant to undo another's work. But
+neither the page nor README.md says so, and the owner's decision on links rests on that Undo.
+
+**3. The notice of a failed save covers the slider, and is too small to tap (minor).** At 390 by 844,
+fill the site's storage, and tap + on the limit. "Your changes couldn't be saved on this device" rightly
+appears, but over the slider, so a slide does nothing until it's dismissed. Its Dismiss button is 56 by
+24 pixels, and README.md says that every control is at least 44 each way.
+
+### For the owner to decide
+
+The first two are like the first review's lower count of instances, which is the only one of the three
+that README.md warns of.
+
+- **A higher count of instances is taken as already running, which can hide an outage.** Cron has 1
+  instance, needs 1, would like 10 and runs 10, at a limit of 30. Set its instances to 3, to plan for
+  growth. The step is "Restart Cron from 10 to 5", with no outage warning. While only one instance runs,
+  that's an outage, and a needless one: redeploying as three of 5 would peak at 25.
+- **A removed service is taken as already stopped.** Remove the sample's Storefront. Today's total drops
+  from 426 to 186, and the last step peaks "at 366". While Storefront still runs, that's 606 of 400.
+- **Above the slider's end, a slide to the right lowers the limit.** On the sample, type 1000, and slide
+  from just left of the knob to the right-hand end. The limit becomes 768. At 5000, one press of the
+  left arrow gives 767. The track doesn't say where it ends.
+- **On a phone turned sideways, the sheet opens with the name and the pool size out of sight.** At 844
+  by 390, you have to scroll up to see whose numbers these are, or what a tap on + did.
+- **Large text doesn't fit.** With the browser's text at 150%, the page is 423 pixels wide on a phone of
+  390, so Redo and the limit's + are cut off. At 125% it fits.
