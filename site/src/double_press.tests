@@ -1,9 +1,18 @@
-import test_tabs { css, open_tab, wait }
-import ./page_helpers { sizes }
+import json
+import test_tabs { BrowserTab, css, open_tab, wait }
+import ./message { link_fragment }
+import ./page_helpers { enter, sizes }
+import ./plan { Plan, sample }
 
 with test_tabs
 
 const slider = "Slide the connection limit"
+
+fn click_at(tab: BrowserTab, target: Str, x: F64, y: F64) {
+  tab.point_at(target, x, y)
+  tab.pointer_down()
+  tab.pointer_up()
+}
 
 test "a double click on Done leaves the limit alone, and a later click on the slider moves it" {
   tab = open_tab("/")
@@ -15,8 +24,8 @@ test "a double click on Done leaves the limit alone, and a later click on the sl
   expect sizes(tab) == "11 10 11 5 14" and tab.is_disabled("Undo")
 
   wait(1s)
-  tab.click(slider)
-  expect tab.value("Connection limit") == "385"
+  click_at(tab, slider, tab.bounding_box(slider).width - 1.0, 22.0)
+  expect tab.value("Connection limit") == "768"
 }
 
 test "a double click on Remove removes the service, and does nothing more" {
@@ -28,4 +37,83 @@ test "a double click on Remove removes the service, and does nothing more" {
   expect tab.value("Connection limit") == "400" and sizes(tab) == "12 11 5 14"
   tab.click("Undo")
   expect sizes(tab) == "11 10 11 5 14" and tab.is_disabled("Undo")
+}
+
+type Cover = sheet | question | link | link_over_sheet | toast
+
+// Each thing that lies over the page, with each way of pressing it away.
+table Exit   | cover: Cover     | target: Str {
+  done       | :sheet           | "Done"
+  remove     | :sheet           | "Remove"
+  outside    | :sheet           | "Increase Connection limit"
+  cancel     | :question        | "Cancel"
+  remove_all | :question        | "Remove all"
+  keep_mine  | :link            | "Keep mine"
+  open_it    | :link            | "Open it"
+  keep_sheet | :link_over_sheet | "Keep mine"
+  dismiss    | :toast           | "Dismiss"
+}
+
+// A browser doesn't count two clicks as a double one if the mouse drifts between them.
+type Press = click | double_click | drifting_clicks | double_tap
+
+// The clicks are fired, so that the page stays at the top.
+fn bring_up(tab: BrowserTab, cover: Cover) {
+  if cover is :sheet | :link_over_sheet { tab.fire_event("Adjust Search", "click") }
+  if cover is :link | :link_over_sheet {
+    tab.visit("/#{link_fragment(Plan { ..sample(), limit: 640 })}")
+  }
+
+  if cover == :question { tab.fire_event("Clear all", "click") }
+  if cover == :toast { enter(tab, "Connection limit", "lots") }
+  wait(600ms)
+}
+
+// Names a place in the window by way of the topmost layer, since no other can be pressed.
+fn spot(tab: BrowserTab, x: F64, y: F64) -> (Text, F64, F64) {
+  layer = [".confirm", ".editor"].first_where(it => tab.count(css(it)) > 0) else "body"
+  frame = tab.bounding_box(css(layer))
+  (css(layer), x - frame.x, y - frame.y)
+}
+
+fn leave_by(tab: BrowserTab, exit: Exit, press: Press) {
+  place = tab.bounding_box(exit.target)
+  drifts: List<F64> = if press is :drifting_clicks | :double_tap { [0.0, 6.0] } else { [0.0] }
+  for drift in drifts {
+    (layer, x, y) = spot(tab, place.x + place.width - 16.0 + drift, place.y + place.height / 2.0)
+    match press {
+      :click | :drifting_clicks => click_at(tab, layer, x, y)
+      :double_click => {
+        tab.point_at(layer, x, y)
+        tab.double_click(layer)
+      }
+      :double_tap => {
+        tab.finger_down(layer, x, y)
+        tab.finger_up()
+      }
+    }
+
+    wait(200ms)
+  }
+}
+
+fn ending_of(tab: BrowserTab, exit: Exit, press: Press) -> (Text?, Int, Text) {
+  tab.store(:local, "plan", json.encode(Plan { ..sample(), limit: 410 }.written()))
+  tab.reload()
+  bring_up(tab, exit.cover)
+  leave_by(tab, exit, press)
+  (tab.stored(:local, "plan"), tab.count(css(".limit input:focus")), tab.screen())
+}
+
+// Between them, these sizes put the slider, the limit's field, and buttons under the exits.
+test "a double press that closes something does just what a single one does" {
+  set_time_limit(120s)
+  (width, height) = each((900, 800), (844, 390), (1280, 800))
+  exit = each(Exit.all)
+  tab = open_tab("/")
+  tab.resize(width, height)
+  single = ending_of(tab, exit, :click)
+  expect ending_of(tab, exit, :double_click) == single
+  expect ending_of(tab, exit, :drifting_clicks) == single
+  expect ending_of(tab, exit, :double_tap) == single
 }
