@@ -152,6 +152,8 @@ a plan is built without a proof, as after a move.
 - **A thumb.** Every control is at least 44 pixels each way. On an upright phone, those that adjust a
   number are in the lower half of the screen, and work by touch. The page fits a phone, and a button
   in the sheet stays still while the result changes. A scroll that starts on a control changes nothing.
+- **A double press.** For each way of closing the sheet, a question or a toast, at three sizes, a double
+  click or tap has to leave the same screen and the same save as a single click.
 - **By examples:** the heights of the vessels and the widths of the bars, refused entries, moving
   services, Redo, damaged saves, links, a double tap on Mark done, the rows of "This also moves", that
   the vessels' names and numbers are whole, and that the rollout's button brings the first step into
@@ -192,6 +194,9 @@ a plan is built without a proof, as after a move.
   limit", and the slider says "Everyone is full above 999,999".
 - A typed number counts once you press Enter, leave the field or nudge it, and a limit also does when
   you scroll with a finger. Until then it's marked "Not entered", and a reload drops it.
+- A double click or tap that closes the sheet, a question or a notice does just what a single one does.
+  A second press counts as its other half if the browser says so, or if it's within half a second and 24
+  pixels of the first.
 - A finger has to slide to move the slider. A tap on it does nothing, and nor does a scroll.
 - Raising a minimum past what a service would like takes that up too. Nothing lowers a minimum for you.
 - A link asks before it replaces a plan of your own. A damaged link says so. So does a damaged save,
@@ -210,4 +215,4 @@ results are cards built round a large number and a sentence, with no columns to 
 In site/src, `water` and `filling` work out the shares, and `allocation`, `wording` and `message`
 explain them and give each service's room. `rollout` plans a step for each `change`, and `restarts`
 chooses which have to be restarts. `plan` and `names` cover what's entered, `state` keeps it, and
-`views/` draws it.
+`views/` draws it. `double_press` drops the rest of a press that closed something.

@@ -1,6 +1,7 @@
 import icons { Icon }
 import widgets/dialog
 import widgets/toasts
+import ./double_press
 import ./state
 import ./views/budget { Budget, Deployments }
 import ./views/editor { Editor }
@@ -13,7 +14,7 @@ import ./views/steps { Steps, StepsButton }
 import ./views/vessels { Vessels }
 
 view Page() {
-  <div class="page light">
+  <div class="page light" on.mount={double_press.guard()}>
     <header>
       <h1><Icon name={icons.waves}/>"Waterline"</h1>
       <div class="history">

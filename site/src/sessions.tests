@@ -153,6 +153,7 @@ test "two tabs show the plan that was meant, after any changes and undoing" (ses
     changed = take_step(tab, plan, act.step)
     audit_screen(tab, changed)
     if tab.count(css(".editor")) > 0 { tab.click("Done") }
+    wait(600ms)  // A quicker press might be half of a double one, and only Chromium could tell.
     if act.is_undone and changed != plan { tab.click("Undo") } else { plan = changed }
     audit_screen(tabs[Int(not act.is_in_second_tab)], plan)
     expect tabs.all(it => it.value("Connection limit") == "{plan.limit}")
