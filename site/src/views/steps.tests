@@ -4,6 +4,7 @@ import ../audit { audit_screen, audit_summary }
 import ../helpers { running, services_of }
 import ../page_helpers { enter, open_plan, sizes, summary_of, todays }
 import ../plan { Plan, sample }
+import ../service { Service }
 
 with test_tabs
 
@@ -14,6 +15,11 @@ const sample_steps: List<Text> = [
   "Redeploy Search from 8 to 11, peaking at 299 and leaving 275 in pools.",
 ]
 
+const assumed = "These steps assume that the instances entered here are those running now. "
+  + "First stop any that were taken out of the plan."
+
+const assumed_with_restart = "{assumed} A restart is an outage if only one is running."
+
 fn steps_on(tab: BrowserTab) -> List<Text> { tab.texts(css(".step")) }
 
 test "the sample has four steps, on the page and in the summary" {
@@ -22,7 +28,41 @@ test "the sample has four steps, on the page and in the summary" {
   expect sizes(tab) == "11 10 11 5 14" and tab.is_visible(total)
   expect steps_on(tab) == sample_steps
   numbered = List.filled_by(4, at => "{at + 1}. {sample_steps[at]}")
-  expect summary_of(tab).contains("\n\n{total}\n{numbered.join("\n")}\n\n")
+  expect summary_of(tab).contains("\n\n{total}\n{assumed_with_restart}\n{numbered.join("\n")}\n\n")
+}
+
+test "after a cut in instances, what the steps assume comes before the first" {
+  tab = open_tab("/")
+  tab.click("Adjust Storefront")
+  enter(tab, "Instances", "6")
+  tab.click("Done")
+  wait(1s)
+  first = "Redeploy Reports from 22 to 15, peaking at 321 and leaving 299 in pools."
+  expect steps_on(tab).map(step => step.starts_with("Redeploy")) == List.filled(4, true)
+  expect tab.texts(css(".rollout p"))[1..3] == [assumed, first]
+  expect summary_of(tab).contains("\n{assumed}\n1. {first}\n")
+}
+
+test "a restart is said to be an outage if only one instance is running, whatever was entered" {
+  cron = Service { id: 0, name: "Cron", instances: 3, minimum: 1, wanted: 10, today: 10 }
+  tab = open_plan(Plan { limit: 30, services: [cron] })
+  step = "Restart Cron from 10 to 5, leaving 15 in pools."
+  expect steps_on(tab) == [step]
+  expect tab.texts(css(".rollout p"))[1..3] == [assumed_with_restart, step]
+  expect summary_of(tab).contains("\n{assumed_with_restart}\n1. {step}\n")
+}
+
+test "none of that is said with no steps left, during a shortfall, or while a size is blank" {
+  tab = open_plan(
+    each(
+      Plan { limit: 20, services: running([("Cron", 1, 10, 10)]) },
+      Plan { ..sample(), limit: 111 },
+      Plan { limit: 20, services: services_of([(1, 1, 1)]) },
+    )
+  )
+  for words in ["These steps assume", "First stop any", "A restart is an outage"] {
+    expect not tab.screen().contains(words) and not summary_of(tab).contains(words)
+  }
 }
 
 test "a shortfall has today's total, and no step" {
