@@ -149,9 +149,18 @@ fn rollout_lines(plan: Plan) -> List<Text> {
     lines.push("Nothing needs to change: every service already runs its share.")
   }
 
+  if not moves.is_empty() { lines.push(caution(moves)) }
   for at, move in moves { lines.push("{at + 1}. {instruction(move)}") }
 
   lines
+}
+
+// The page can't know what's running, so no step may be given without this.
+fn caution(moves: [Move]) -> Text {
+  text = "These steps assume that the instances entered here are those running now. "
+    + "First stop any that were taken out of the plan."
+  if moves.all(move => move.peak is not none) { return text }
+  "{text} A restart is an outage if only one is running."
 }
 
 fn instruction(move: Move) -> Text {

@@ -142,7 +142,8 @@ test "a double tap on Mark done marks one step, and presses nothing else" {
   }
 }
 
-// Whether today's total and the whole first step are on the screen, above the limit's control.
+// Whether everything from today's total to the end of the first step is on the screen, above the
+// limit's control.
 fn is_rollout_in_sight(tab: BrowserTab) -> Bool {
   wait(1s)
   first = tab.bounding_box(css(".rollout li:first-child"))
