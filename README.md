@@ -59,6 +59,21 @@ one that frees the most. Then come the other cuts, and then the rises, each by s
 Ties go by name. There are no steps during a shortfall, or while any "Runs today" is blank. Today's
 sizes change nobody's share, and reordering the services changes no step.
 
+### What the steps assume
+
+The page can't know what's running, so it takes the instances in the plan to be those that run now.
+
+- **A lower count** is taken as already stopped. Stop the extra instances first, or the real peaks will
+  be higher than those shown. With Storefront cut from 12 to 6, a step "peaking at 321" is 441 while all
+  12 still run.
+- **A higher count** is taken as already running. So a restart gets no outage warning of its own, though
+  it's an outage if only one instance really runs.
+- **A removed service** is taken as already stopped. Stop it first, since its connections are in no total
+  and no peak.
+
+Whenever there are steps, the page and the summary each say so once, between today's total and the first
+step. If any step is a restart, they add that it's an outage if only one is running.
+
 ### Proved
 
 These hold for every plan that the page accepts. [promises.stet](site/src/promises.stet) defines their
@@ -107,8 +122,7 @@ terms apart from the code.
 - Reordering the services changes no step.
 - Planning always ends, and never crashes.
 
-The rollout takes each service's instances to be those that run now. If you lower that number, stop the
-extra instances before you follow the steps, or the real peaks will be higher than those shown.
+Those figures are for the instances that are entered, which may not be [those that run](#what-the-steps-assume).
 
 **The names,** in [plan.stet](site/src/plan.stet): adding, adjusting or removing a service, or opening a
 save or a link, leaves each service with an id and a name of its own, and every name passes the page's
@@ -138,8 +152,8 @@ a plan is built without a proof, as after a move.
   changes. On longer ones too, taking the first step leaves the rest as they were.
 - **The screen and the summary.** An [audit](site/src/audit.tests) reads them back. The pool sizes have
   to fit every deployment and match the model, and during a shortfall there may be none anywhere.
-  The steps and their outage warnings have to match their model too, and the rollout's button has to
-  count them. The card, the sheet and the summary have to give the room that a model finds by adding
+  The steps, the caution before them and their outage warnings have to match their model too, and the
+  rollout's button has to count them. The card, the sheet and the summary have to give the room that a model finds by adding
   one instance at a time.
   It runs on generated plans, on generated changes in two tabs, and during random use, where it reads
   the screen after every step and the summary after every tenth.

@@ -55,8 +55,8 @@ fn rollout_summary(plan: Plan) -> Text {
     :unknown(_) => ""
     :short(pools_today) => "\n\n{wording.pools_today(pools_today, plan.limit)}"
     :planned(pools_today, steps) => {
-      var text = "\n\n{wording.pools_today(pools_today, plan.limit)}"
-      if steps.is_empty() { text.add("\n{wording.nothing_to_change}") }
+      var text = "\n\n{wording.pools_today(pools_today, plan.limit)}\n"
+      text.add(if steps.is_empty() { wording.nothing_to_change } else { wording.caution(steps) })
       for at, step in steps { text.add("\n{at + 1}. {instruction(step)}") }
 
       text

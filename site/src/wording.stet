@@ -116,6 +116,14 @@ pub fn from_to(from: Int, to: Int) -> Text { "from {from} to {to}" }
 pub const nothing_to_change = "Nothing needs to change: every service already runs its share."
 pub const outage = "It has only one instance, so this is an outage."
 
+// The page can't know what's running, so this goes before any steps.
+pub fn caution(steps: [Step]) -> Text {
+  text = "These steps assume that the instances entered here are those running now. "
+    + "First stop any that were taken out of the plan."
+  if not steps.any(step => step.kind == :restart) { return text }
+  "{text} A restart is an outage if only one is running."
+}
+
 // This names every one, since each has to be filled in.
 pub fn blanks(services: [Service]) -> Text {
   names = joined(services.map(service => "{service.name}").sorted())

@@ -4,6 +4,7 @@
 .pools-today, .remark, li { font-size: 1.05rem; line-height: 1.35 }
 .pools-today, .settled, .outage { font-weight: 700 }
 .over, .restart { color: var(--short) }
+.caution { font-size: 1rem; line-height: 1.25 }
 .settled { color: var(--met) }
 
 ol { margin: 0; padding: 0; list-style: none }

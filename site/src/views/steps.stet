@@ -48,6 +48,7 @@ pub view Steps() {
         if steps.is_empty() {
           <p class="remark settled">{wording.nothing_to_change}</p>
         } else {
+          <p class="caution">{wording.caution(steps)}</p>
           <ol>
             for at, step in steps key step.change.service.id {
               <Instruction number={at + 1} step={step}/>
