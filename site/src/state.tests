@@ -97,6 +97,13 @@ test "two tabs share the plan, and one can't undo the other's work" {
   expect sizes(first) == "20 16 18 22 10" and first.count(css(".editor")) == 0
 }
 
+test "with no link, Undo is off once another tab has changed the limit" {
+  (first, second) = (open_tab("/"), open_tab("/"))
+  second.click("Increase Connection limit")
+  first.click("Increase Connection limit")
+  expect second.is_disabled("Undo") and first.is_enabled("Undo")
+}
+
 test "a field that was typed in shows the limit that another tab has since set" {
   (first, second) = (open_tab("/"), open_tab("/"))
   enter(first, "Connection limit", "400")

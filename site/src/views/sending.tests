@@ -1,5 +1,5 @@
 import codec
-import test_tabs { open_tab, wait }
+import test_tabs { css, open_tab, wait }
 import ../helpers { two_apis }
 import ../page_helpers { enter, sizes }
 
@@ -42,6 +42,31 @@ test "a link asks before it replaces someone's own plan" {
   expect other.value("Connection limit") == "640"
   other.click("Undo")
   expect other.value("Connection limit") == "200"
+}
+
+test "Undo brings back a plan that a link replaced, though another tab has made a change since" {
+  first = open_tab("/")
+  first.click("Adjust Search")
+  enter(first, "Name", "Mine")
+  first.click("Done")
+  wait(1s)
+  second = open_tab("/#{message.link_fragment(sample())}")
+  second.click("Open it")
+  wait(1s)
+  first.click("Increase Connection limit")
+  for (button, name, limit) in [("Undo", "Mine", "400"), ("Redo", "Search", "401")] {
+    second.click(button)
+    for tab in [first, second] {
+      expect tab.texts(css(".pool h3"))[2] == name and tab.value("Connection limit") == limit
+    }
+  }
+}
+
+test "the link's question says for how long that lasts" {
+  tab = open_tab("/")
+  enter(tab, "Connection limit", "200")
+  tab.visit(roomy_link())
+  expect tab.is_visible("Undo in this tab brings yours back, until the tab is reloaded or closed.")
 }
 
 test "a link that was cut short says so" {
