@@ -6,6 +6,7 @@ import ./audit { audit_screen, audit_summary }
 import ./by_hand
 import ./every_order
 import ./helpers { Amount, Outline, amount_of, least_limit, services_of, two_apis }
+import ./message { link_fragment }
 import ./page_helpers { enter, open_plan, sizes }
 import ./plan { Plan, WrittenPlan, sample }
 import ./service { Service }
@@ -228,4 +229,69 @@ test "the page warns of damage just when it can't show the plan that it was give
   wait(1m)
   expect (sizes(tab) == "5 5") == (text == whole)
   expect tab.count(css(".toast"), showing: "is damaged") == Int(text != whole)
+}
+
+type Errand = change | follow_link | undo | undo_and_redo
+data Visit { errand: Errand, is_in_second_tab: Bool }
+type Visits = List<Visit> where it.size <= 10
+
+// What one tab's Undo may give. Each plan here is known by its limit. `owed` has those that a link
+// replaced in this tab, and `recent` those that it has replaced since the other tab's last change.
+data Debts { owed: List<Int> = [], recent: List<Int> = [] }
+
+fn limit_in(tab: BrowserTab) -> Int {
+  tab.value("Connection limit").to_int() else panic("the limit isn't a number")
+}
+
+fn undo_in(tab: BrowserTab, edit debts: Debts) {
+  tab.click("Undo")
+  if debts.owed.last() == some(limit_in(tab)) {
+    _ = debts.owed.pop()
+  } else {
+    expect debts.recent.has(limit_in(tab))
+  }
+}
+
+test "Undo gives back every plan that a link replaced, and otherwise only the tab's own work" (
+  visits: Visits,
+  ends_in_second_tab: Bool,
+) {
+  set_time_limit(120s)
+  tabs = [open_tab("/"), open_tab("/")]
+  for tab in tabs { tab.set_frame_rate(1) }
+  var debts = [Debts {}, Debts {}]
+  for number, visit in visits {
+    here = Int(visit.is_in_second_tab)
+    tab = tabs[here]
+    (before, fresh) = (limit_in(tab), 401 + number)
+    match visit.errand {
+      :change => enter(tab, "Connection limit", "{fresh}")
+      :follow_link => {
+        tab.visit("/#{link_fragment(Plan { ..sample(), limit: fresh })}")
+        if before != sample().limit {
+          tab.click("Open it")
+          debts[here].owed.push(before)
+        }
+      }
+      _ if debts[here].owed.is_empty() and tab.is_disabled("Undo") => continue
+      :undo => undo_in(tab, edit debts[here])
+      :undo_and_redo => {
+        for button in ["Undo", "Redo"] { tab.click(button) }
+        expect limit_in(tab) == before
+      }
+    }
+
+    if visit.errand is :change | :follow_link {
+      expect limit_in(tab) == fresh
+      debts[here].recent.push(before)
+    }
+
+    debts[1 - here].recent.clear()
+    expect limit_in(tabs[1 - here]) == limit_in(tab) and tabs[1 - here].is_disabled("Redo")
+    wait(3s)
+  }
+
+  last = Int(ends_in_second_tab)
+  while tabs[last].is_enabled("Undo") { undo_in(tabs[last], edit debts[last]) }
+  expect debts[last].owed == []
 }
