@@ -59,6 +59,13 @@ one that frees the most. Then come the other cuts, and then the rises, each by s
 Ties go by name. There are no steps during a shortfall, or while any "Runs today" is blank. Today's
 sizes change nobody's share, and reordering the services changes no step.
 
+**Undo** is each tab's own, and goes back up to 1,000 steps. A change from another tab clears it, and
+Redo too, so one tab can't undo another's work. The exception is a plan of your own that a link replaced,
+which is any plan but the sample. In the tab that opened the link, Undo brings back each of those, latest
+first, whatever other tabs have done and however many steps have come since. Redo then returns to the
+plan as it stood just before that Undo. This lasts until that tab is reloaded or closed. Once a plan has
+been brought back it's like any other, unless Redo replaces it again.
+
 ### What the steps assume
 
 The page can't know what's running, so it takes the instances in the plan to be those that run now.
@@ -129,6 +136,11 @@ save or a link, leaves each service with an id and a name of its own, and every 
 test for a plain name. That test is meant to keep out invisible names, line breaks and characters that
 turn text backward. Whether it does is only tested, and it lets a blank Braille character through.
 
+**Undo's list,** in [history.stet](site/src/history.stet): a plan that's marked to be kept stays there, in
+order, until Undo gives it back, and no other step outlasts a clearing. A Redo straight after an Undo
+puts the plan and the list back as they were. That a link marks the right plans, and that another tab's
+change clears the list, are only tested.
+
 **The proofs cover the calculations, and not the page around them.** These are only tested:
 
 - that what you type, tap or mark done changes the plan as you asked, and that the results are for that plan
@@ -157,6 +169,8 @@ a plan is built without a proof, as after a move.
   one instance at a time.
   It runs on generated plans, on generated changes in two tabs, and during random use, where it reads
   the screen after every step and the summary after every tenth.
+- **Links and Undo.** In generated sessions in two tabs, Undo has to give back every plan that a link
+  replaced in its tab, and otherwise only that tab's own work.
 - **A sleeping tab.** One that missed another's save ends up like one that heard it, after each kind of
   change. If two tabs save within a few milliseconds, one change can still be lost.
 - **Sunlight.** On eighteen screens, in light and dark mode, [a script](test/sunlight.mjs) finds each
@@ -179,7 +193,8 @@ a plan is built without a proof, as after a move.
   service with 100 instances gets 1, a service with one instance that would like 50 gets 2, and 198
   stay spare.
 - **Look-alike names count as different,** such as "Search" and the same with a Cyrillic "а".
-- **A link replaces the one plan, after asking.** Undo brings yours back, but only until a reload.
+- **A link replaces the one plan, after asking.** Undo in that tab brings yours back, but only until
+  the tab is reloaded or closed, as the question says.
 - **A crash may lose the last changes,** up to a minute of them.
 - The tie-break, the shortfall's deployment room, the ranges, the handling of duplicate names, and the
   sunlight and thumb sizes all stand as they're given here. Those sizes cover the rollout and the
@@ -221,12 +236,13 @@ a plan is built without a proof, as after a move.
 - There's no cap on the number of services, but the page grows slow beyond a few hundred.
 - The page stays light in dark mode, since that's easier to read in the sun.
 
-It uses Stet's look, dialog, toasts, icons, sortable and undo. It leaves extra/data_table, since the
-results are cards built round a large number and a sentence, with no columns to sort or filter.
+It uses Stet's look, dialog, toasts, icons and sortable. It leaves extra/data_table, since the results
+are cards built round a large number and a sentence, with no columns to sort or filter. It leaves
+extra/undo, which can't spare some steps when it forgets the rest.
 
 ## The code
 
 In site/src, `water` and `filling` work out the shares, and `allocation`, `wording` and `message`
 explain them and give each service's room. `rollout` plans a step for each `change`, and `restarts`
-chooses which have to be restarts. `plan` and `names` cover what's entered, `state` keeps it, and
-`views/` draws it. `double_press` drops the rest of a press that closed something.
+chooses which have to be restarts. `plan` and `names` cover what's entered, `state` keeps it,
+`history` has what can be undone, and `views/` draws it. `double_press` drops the rest of a press that closed something.

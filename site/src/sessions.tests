@@ -267,7 +267,7 @@ test "Undo gives back every plan that a link replaced, and otherwise only the ta
     match visit.errand {
       :change => enter(tab, "Connection limit", "{fresh}")
       :follow_link => {
-        tab.visit("/#{link_fragment(Plan { ..sample(), limit: fresh })}")
+        tab.visit("/#{link_fragment(Plan { limit: fresh, services: [] })}")
         if before != sample().limit {
           tab.click("Open it")
           debts[here].owed.push(before)

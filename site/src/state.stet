@@ -1,12 +1,12 @@
 // The plan that's on the page, and the only functions that change it.
 import storage
 import extra/sortable { Move }
-import extra/undo { History }
 import widgets/toasts
 import ./allocation { Allocation }
 import ./change { Change }
 import ./filling { allocate }
-import ./plan { Plan, Setting, written_sample }
+import ./history { History }
+import ./plan { Plan, Setting, sample, written_sample }
 import ./rollout { roll_out }
 import ./service { Limit }
 
@@ -15,7 +15,7 @@ const burst_gap = 2s
 
 type Subject = limit | service(id: Int)
 
-var history = History<Plan>.new()
+var history = History()
 var last_touch: (Subject, Moment)? = none
 
 live saved = storage.slot("plan", written_sample, on.outside_change: forget_history())
@@ -96,36 +96,41 @@ pub fn move_service(move: Move<Int>) {
 
 pub fn clear_services() { save(Plan { ..newest(), services: [] }) }
 
-pub fn start_from(next: Plan) {
+pub fn load_sample() {
   catch_up()
-  save(next)
+  save(sample())
 }
 
+pub fn would_replace_own_work(linked: Plan) -> Bool { newest() != sample() and @current != linked }
+
+pub fn open_linked(linked: Plan) { save(linked, is_kept: would_replace_own_work(linked)) }
+
 pub fn undo_change() {
-  var earlier = newest()
-  if @history.undo(edit earlier) { @saved.set(earlier.written()) }
+  catch_up()
+  if @history.undo(@current) is some(earlier) { @saved.set(earlier.written()) }
   @last_touch = none
 }
 
 pub fn redo_change() {
-  var later = newest()
-  if @history.redo(edit later) { @saved.set(later.written()) }
+  catch_up()
+  if @history.redo(@current) is some(later) { @saved.set(later.written()) }
   @last_touch = none
 }
 
-fn save(next: Plan, subject: Subject? = none) {
+fn save(next: Plan, subject: Subject? = none, is_kept: Bool = false) {
   if next == @current { return }
 
   now = Clock.now()
   is_same_burst =
     @last_touch is some((touched, at)) and subject == some(touched) and now - at < burst_gap
-  if not is_same_burst { @history.record(@current) }
+  if not is_same_burst { @history.record(@current, is_kept) }
   @last_touch = subject.map(it => (it, now))
   @saved.set(next.written())
 }
 
-// Once another tab has changed the plan, Undo here would erase its work.
+// Once another tab has changed the plan, Undo here would erase its work. That's allowed only to
+// bring back a plan that a link replaced.
 fn forget_history() {
-  @history.clear()
+  @history.forget_all_but_kept()
   @last_touch = none
 }

@@ -3,7 +3,6 @@ import icons { Icon }
 import extra/sortable { Sortable }
 import widgets/dialog
 import ../allocation { Allocation }
-import ../plan { sample }
 import ../service { Service }
 import ../share { Share }
 import ../state
@@ -23,7 +22,7 @@ pub view Pools() {
     <div class="heading">
       <h2>"Pool sizes"</h2>
       if state.current.services.is_empty() {
-        <button class="link" on.click={state.start_from(sample())}>"Load the sample"</button>
+        <button class="link" on.click={state.load_sample()}>"Load the sample"</button>
       } else {
         <button class="link" on.click={clear()}>"Clear all"</button>
       }

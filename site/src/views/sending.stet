@@ -5,7 +5,7 @@ import router
 import widgets/dialog
 import widgets/toasts
 import ../message
-import ../plan { Plan, sample }
+import ../plan { Plan }
 import ../state
 
 // A linked plan that's waiting for a yes or a no.
@@ -68,13 +68,11 @@ action warn_of_damage() {
 }
 
 fn offer(linked: Plan) {
-  state.catch_up()
-  has_own_work = state.current != sample() and state.current != linked
-  if has_own_work { @offered = linked } else { accept(linked) }
+  if state.would_replace_own_work(linked) { @offered = linked } else { accept(linked) }
 }
 
 fn accept(linked: Plan) {
-  state.start_from(linked)
+  state.open_linked(linked)
   @offered = none
 }
 
@@ -84,6 +82,7 @@ pub view LinkOffer() {
     <dialog.AlertDialog class="confirm" aria-label="A linked plan" on.close={@offered = none}>
       <h2>"Open the linked plan?"</h2>
       <p>"It will replace the plan that's saved in this browser."</p>
+      <p>"Undo in this tab brings yours back, until the tab is reloaded or closed."</p>
       <div class="confirm-buttons">
         <button on.click={@offered = none}>"Keep mine"</button>
         <button class="primary" on.click={accept(linked)}>"Open it"</button>

@@ -2,6 +2,7 @@ import codec
 import test_tabs { css, open_tab, wait }
 import ../helpers { two_apis }
 import ../page_helpers { enter, sizes }
+import ../plan { sample }
 
 with test_tabs
 
@@ -60,6 +61,25 @@ test "Undo brings back a plan that a link replaced, though another tab has made 
       expect tab.texts(css(".pool h3"))[2] == name and tab.value("Connection limit") == limit
     }
   }
+}
+
+test "it brings back each such plan, latest first, even after a link in another tab" {
+  (first, second) = (open_tab("/"), open_tab("/"))
+  for (tab, own) in [(first, "200"), (first, "300"), (second, "500")] {
+    enter(tab, "Connection limit", own)
+    tab.visit(roomy_link())
+    tab.click("Open it")
+    wait(1s)
+  }
+
+  for own in ["300", "200"] {
+    first.click("Undo")
+    expect first.value("Connection limit") == own
+  }
+
+  expect first.is_disabled("Undo")
+  second.click("Undo")
+  expect first.value("Connection limit") == "500"
 }
 
 test "the link's question says for how long that lasts" {
