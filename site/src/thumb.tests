@@ -1,7 +1,7 @@
 // Measures the controls as Chromium lays them out on a phone.
 import test_tabs { BoundingBox, BrowserTab, css, open_blank_tab, wait }
 import ./message { link_fragment }
-import ./page_helpers { enter, sizes }
+import ./page_helpers { enter, sizes, summary_of }
 import ./plan { Plan, sample }
 
 with test_tabs
@@ -244,4 +244,22 @@ test "a typed limit counts once she scrolls to the pool sizes" {
   tab.type("Connection limit", "112")
   swipe(tab, "body", tab.bounding_box(css(".budget")), 0.0, -200.0)
   expect tab.value("Connection limit") == "112" and sizes(tab) == "4 2 2 1 14"
+}
+
+test "the limit from before a slide can be typed back, though a number was left unentered" {
+  tab = open_phone(390, 844)
+  tab.type("Connection limit", each("500", ""))
+  slider = "Slide the connection limit"
+  track = tab.bounding_box(slider)
+  tab.finger_down(slider, track.width * 400.0 / 768.0, track.height / 2.0)
+  tab.finger_move(slider, track.width, track.height / 2.0)
+  tab.finger_up()
+  expect tab.value("Connection limit") == "768"
+
+  tab.type("Connection limit", "400")
+  tab.press(each("enter", "tab"))
+  expect sizes(tab) == "11 10 11 5 14" and not tab.is_visible("Not entered")
+  expect summary_of(tab).starts_with("Of the database's 400 connections")
+  tab.reload()
+  expect tab.value("Connection limit") == "400" and sizes(tab) == "11 10 11 5 14"
 }
