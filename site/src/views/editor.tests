@@ -1,4 +1,4 @@
-import test_tabs { css, open_tab }
+import test_tabs { css, open_tab, wait }
 import ../helpers { services_of }
 import ../page_helpers { enter, open_plan, percent_of, sizes, todays }
 
@@ -96,6 +96,7 @@ test "every service can be removed, and another added" {
   for name in tab.texts(css(".pool h3")) {
     tab.click("Adjust {name}")
     tab.click("Remove")
+    wait(6s)  // Otherwise the toasts pile up over the next card.
   }
 
   expect tab.is_visible("No services yet. Add each one that connects to this database.")
