@@ -180,6 +180,8 @@ a plan is built without a proof, as after a move.
 - **A thumb.** Every control is at least 44 pixels each way. On an upright phone, those that adjust a
   number are in the lower half of the screen, and work by touch. The page fits a phone, and a button
   in the sheet stays still while the result changes. A scroll that starts on a control changes nothing.
+- **Entries.** In each field, after another tab's change, a nudge, an entry or a refusal, Enter or leaving
+  has to save what's shown, or refuse it once.
 - **A double press.** For each way of closing the sheet, a question or a toast, at three sizes, a double
   click or tap has to leave the same screen and the same save as a single click.
 - **By examples:** the heights of the vessels and the widths of the bars, refused entries, moving
@@ -222,7 +224,8 @@ a plan is built without a proof, as after a move.
 - The page never offers a limit that it would refuse. A card then says "Stays at 50 even at the highest
   limit", and the slider says "Everyone is full above 999,999".
 - A typed number counts once you press Enter, leave the field or nudge it, and a limit also does when
-  you scroll with a finger. Until then it's marked "Not entered", and a reload drops it.
+  you scroll with a finger. Until then it's marked "Not entered", and a reload drops it. In any field,
+  Enter or leaving enters what it shows, or refuses it with a message, whatever happened before.
 - A double click or tap that closes the sheet, a question or a notice does just what a single one does.
   A second press counts as its other half if the browser says so, or if it's within half a second and 24
   pixels of the first.

@@ -113,7 +113,9 @@ view NameField(service: Service) {
     @shown = "{service.name}"
   }
 
+  // As there too, `on.change` isn't enough to call this.
   fn rename(text: Str) {
+    state.catch_up()
     @shown = "{service.name}"
     name = made_plain(text) else {
       toasts.show("A name needs 1 to {max_name_length} characters.", kind: :error)
@@ -123,6 +125,7 @@ view NameField(service: Service) {
     if state.current.owner_of(name) is some(owner) and owner != service.id {
       toasts.show("Another service is already called {name}.", kind: :error)
     } else {
+      @shown = "{name}"
       adjust(service.id, :name(name))
     }
   }
@@ -134,6 +137,8 @@ view NameField(service: Service) {
     maxlength={max_name_length}
     value={edit @shown}
     on.change={rename(value)}
+    on.keydown={if event.key == "Enter" { rename(@shown) }}
+    on.blur={if @shown != service.name { rename(@shown) }}
   />
 }
 

@@ -36,6 +36,8 @@ pub view Stepper(
     on.change(chosen)
   }
 
+  // `on.change` isn't enough to call this. A browser leaves it out if the text is back to what it
+  // was when the typing began, though the number may have changed since.
   fn enter(text: Str) {
     if number_in(text, least, most) is some(typed) {
       set(typed)
@@ -75,6 +77,8 @@ pub view Stepper(
       class.long={written(number).size > 4}
       value={edit @shown}
       on.change={enter(value)}
+      on.keydown={if event.key == "Enter" { enter(@shown) }}
+      on.blur={if @shown != written(number) { enter(@shown) }}
     />
     <button
       aria-label="Increase {label}"
