@@ -69,6 +69,15 @@ fn is_within_reach(tab: BrowserTab, part: Str, width: Int, height: Int) -> Bool 
   })
 }
 
+// Takes the knob from about 400 to the sample's 768.
+fn slide_to_the_end(tab: BrowserTab) {
+  slider = "Slide the connection limit"
+  track = tab.bounding_box(slider)
+  tab.finger_down(slider, track.width * 401.0 / 768.0, track.height / 2.0)
+  tab.finger_move(slider, track.width, track.height / 2.0)
+  tab.finger_up()
+}
+
 test "every number can be adjusted by touch, in the lower half of an upright phone" {
   (width, height) = each((320, 568), (390, 844))
   tab = open_phone(width, height)
@@ -76,11 +85,7 @@ test "every number can be adjusted by touch, in the lower half of an upright pho
   tab.tap("Increase Connection limit")
   expect tab.value("Connection limit") == "401"
 
-  slider = "Slide the connection limit"
-  track = tab.bounding_box(slider)
-  tab.finger_down(slider, track.width * 401.0 / 768.0, track.height / 2.0)
-  tab.finger_move(slider, track.width, track.height / 2.0)
-  tab.finger_up()
+  slide_to_the_end(tab)
   expect sizes(tab) == "20 16 18 5 22"
 
   tab.tap("Adjust Mailer")
@@ -249,11 +254,7 @@ test "a typed limit counts once she scrolls to the pool sizes" {
 test "the limit from before a slide can be typed back, though a number was left unentered" {
   tab = open_phone(390, 844)
   tab.type("Connection limit", each("500", ""))
-  slider = "Slide the connection limit"
-  track = tab.bounding_box(slider)
-  tab.finger_down(slider, track.width * 400.0 / 768.0, track.height / 2.0)
-  tab.finger_move(slider, track.width, track.height / 2.0)
-  tab.finger_up()
+  slide_to_the_end(tab)
   expect tab.value("Connection limit") == "768"
 
   tab.type("Connection limit", "400")
@@ -262,4 +263,26 @@ test "the limit from before a slide can be typed back, though a number was left 
   expect summary_of(tab).starts_with("Of the database's 400 connections")
   tab.reload()
   expect tab.value("Connection limit") == "400" and sizes(tab) == "11 10 11 5 14"
+}
+
+const failed_save = "Your changes couldn't be saved on this device."
+
+test "the limit can still be adjusted while the notice of a failed save shows" {
+  (width, height) = each((390, 844), (320, 568))
+  tab = open_phone(width, height)
+  tab.set_storage_full(true)
+  tab.tap("Increase Connection limit")
+  expect tab.value("Connection limit") == "401" and tab.is_visible(failed_save)
+
+  for (button, limit) in [("Increase", "402"), ("Decrease", "401")] {
+    tab.tap("{button} Connection limit")
+    expect tab.value("Connection limit") == limit
+  }
+
+  slide_to_the_end(tab)
+  expect tab.value("Connection limit") == "768" and tab.is_visible(failed_save)
+  dismiss = tab.bounding_box("Dismiss")
+  expect min(dismiss.width, dismiss.height) >= thumb
+  tab.tap("Dismiss")
+  expect not tab.is_visible(failed_save)
 }
