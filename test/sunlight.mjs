@@ -45,6 +45,7 @@ const screens = [
   ["nothing to change", 1, [follow(cron({ today: 10 })), see(".settled")]],
   ["a blank for today", 1, [follow(cron({})), see(".remark")]],
   ["a refusal", 5, [limit("lots"), see(".toast")]],
+  ["a failed save", 5, [{ find: "main", fillStorage: true }, limit("401"), see("#notices button")]],
   ["a copy", 5, [click(".sending .primary"), see(".toast[data-kind=success]")]],
   ["a removal", 4, [adjust("Mailer"), click(".remove"), see(".toast")]],
   ["a question", 5, [click(".heading button"), see(".confirm-buttons")]],

@@ -39,7 +39,7 @@ test "a double click on Remove removes the service, and does nothing more" {
   expect sizes(tab) == "11 10 11 5 14" and tab.is_disabled("Undo")
 }
 
-type Cover = sheet | question | link | link_over_sheet | toast
+type Cover = sheet | question | link | link_over_sheet | toast | notice
 
 // Each thing that lies over the page, with each way of pressing it away.
 table Exit   | cover: Cover     | target: Str {
@@ -52,6 +52,7 @@ table Exit   | cover: Cover     | target: Str {
   open_it    | :link            | "Open it"
   keep_sheet | :link_over_sheet | "Keep mine"
   dismiss    | :toast           | "Dismiss"
+  unsaved    | :notice          | "Dismiss"
 }
 
 // A browser doesn't count two clicks as a double one if the mouse drifts between them.
@@ -66,6 +67,12 @@ fn bring_up(tab: BrowserTab, cover: Cover) {
 
   if cover == :question { tab.fire_event("Clear all", "click") }
   if cover == :toast { enter(tab, "Connection limit", "lots") }
+  if cover == :notice {
+    tab.set_storage_full(true)
+    tab.fire_event("Increase Connection limit", "click")
+    tab.set_storage_full(false)
+  }
+
   wait(600ms)
 }
 

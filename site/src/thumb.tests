@@ -286,3 +286,34 @@ test "the limit can still be adjusted while the notice of a failed save shows" {
   tab.tap("Dismiss")
   expect not tab.is_visible(failed_save)
 }
+
+// Describes each notice that's off the screen, or lies over another or over a number's control.
+fn misplaced_notices(tab: BrowserTab, part: Str, width: Int, height: Int) -> List<Text> {
+  notices = tab.bounding_boxes(css("#notices > *, .toast"))
+  others = notices + tab.bounding_boxes(css("{part} {controls}:not(#notices *, .toast *)"))
+  notices
+    .filter(box => {
+      min(box.x, box.y) < 0.0
+        or box.x + box.width > F64(width)
+        or box.y + box.height > F64(height)
+        or others.count(it => it.overlaps(box)) > 1
+    })
+    .map(box => "{box.width} by {box.height} at {box.x}, {box.y}")
+}
+
+test "on any screen, that notice suits a thumb, and is clear of every control for a number" {
+  (width, height) = each((320, 568), (390, 844), (568, 320), (844, 390), (900, 800), (1280, 500))
+  (part, label) = each((".limit", "Connection limit"), (".numbers", "Runs today"))
+  tab = open_phone(width, height)
+  tab.set_storage_full(true)
+  if part == ".numbers" { tab.tap("Adjust Checkout") }
+  tab.tap("Increase {label}")
+  expect awkward_controls(tab, "#notices") == []
+  expect misplaced_notices(tab, part, width, height) == []
+
+  // On an upright phone there's room for a toast as well.
+  if width > height { return }
+  enter(tab, label, "lots")
+  wait(1s)
+  expect misplaced_notices(tab, part, width, height) == []
+}

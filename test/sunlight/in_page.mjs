@@ -1,7 +1,7 @@
 // These run in the page, so each can use nothing else from this file.
 
-// Waits for an element, and then may click it, enter text in it or follow a link.
-export async function act({ find, click, enter, fragment }) {
+// Waits for an element, and then may click it, enter text in it, follow a link or fill the storage.
+export async function act({ find, click, enter, fragment, fillStorage }) {
   const deadline = Date.now() + 60_000;
   while (!document.querySelector(find)) {
     if (Date.now() > deadline) throw new Error(`${find} never appeared`);
@@ -11,6 +11,14 @@ export async function act({ find, click, enter, fragment }) {
   const element = document.querySelector(find);
   if (click) element.click();
   if (fragment) location.hash = fragment;
+  for (let size = fillStorage ? 2 ** 22 : 0; size >= 1; size /= 2) {
+    try {
+      localStorage.setItem(`filler ${size}`, "x".repeat(size));
+    } catch {
+      // That much didn't fit, and half of it may.
+    }
+  }
+
   if (enter) {
     element.value = enter;
     element.dispatchEvent(new Event("input", { bubbles: true }));

@@ -31,7 +31,12 @@ pub view LimitControl() {
   live for_everything = peak(at_wanted(state.current.services))
 
   <section class="limit" aria-label="The database" on.mousedown={event.stop_propagation()}>
-    <div on.input={@entry = :typed} on.change={@entry = :settled} on.keydown.enter={@entry = :settled} on.focusout={@entry = :settled}>
+    <div
+      on.input={@entry = :typed}
+      on.change={@entry = :settled}
+      on.keydown.enter={@entry = :settled}
+      on.focusout={@entry = :settled}
+    >
       <Stepper
         label="Connection limit"
         hint="For all services"
