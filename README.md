@@ -173,16 +173,17 @@ a plan is built without a proof, as after a move.
   replaced in its tab, and otherwise only that tab's own work.
 - **A sleeping tab.** One that missed another's save ends up like one that heard it, after each kind of
   change. If two tabs save within a few milliseconds, one change can still be lost.
-- **Sunlight.** On eighteen screens, in light and dark mode, [a script](test/sunlight.mjs) finds each
+- **Sunlight.** On twenty screens, in light and dark mode, [a script](test/sunlight.mjs) finds each
   pool size bold and at least 40 pixels high, its sentence, its room and the rollout at least 16, and
   all text at least 13, with a contrast of 7 to 1. That leaves out disabled buttons, icons and drawings.
   Figures are drawn in order, even beside a right-to-left name.
 - **A thumb.** Every control is at least 44 pixels each way. On an upright phone, those that adjust a
   number are in the lower half of the screen, and work by touch. The page fits a phone, and a button
   in the sheet stays still while the result changes. A scroll that starts on a control changes nothing.
+  At six sizes, with the sheet open or not, the notice of a failed save covers no control for a number.
 - **Entries.** In each field, after another tab's change, a nudge, an entry or a refusal, Enter or leaving
   has to save what's shown, or refuse it once.
-- **A double press.** For each way of closing the sheet, a question or a toast, at three sizes, a double
+- **A double press.** For each way of closing the sheet, a question or a notice, at three sizes, a double
   click or tap has to leave the same screen and the same save as a single click.
 - **By examples:** the heights of the vessels and the widths of the bars, refused entries, moving
   services, Redo, damaged saves, links, a double tap on Mark done, the rows of "This also moves", that
@@ -199,8 +200,8 @@ a plan is built without a proof, as after a move.
   the tab is reloaded or closed, as the question says.
 - **A crash may lose the last changes,** up to a minute of them.
 - The tie-break, the shortfall's deployment room, the ranges, the handling of duplicate names, and the
-  sunlight and thumb sizes all stand as they're given here. Those sizes cover the rollout and the
-  room too.
+  sunlight and thumb sizes all stand as they're given here. Those sizes cover the rollout, what its
+  steps assume, the room and the notice of a failed save too.
 
 ## Smaller decisions
 
@@ -233,6 +234,8 @@ a plan is built without a proof, as after a move.
 - Raising a minimum past what a service would like takes that up too. Nothing lowers a minimum for you.
 - A link asks before it replaces a plan of your own. A damaged link says so. So does a damaged save,
   which gives way to the sample, and is kept in the browser's storage as `plan.unread`.
+- If a save fails, the page goes on working, and a notice says so until it's dismissed or a save works.
+  It keeps clear of the controls that adjust a number.
 - A link in which two services have one name counts as damaged. An old save like that is kept, and its
   second "Api" becomes "Api 2".
 - A change from another tab replaces whatever you've typed in that field and not yet entered.

@@ -49,14 +49,44 @@ button.large:where(:not(.primary)) { background: #fff; color: var(--ink) }
 button.large.primary { border-color: var(--deep); background: var(--deep) }
 
 .confirm p { color: var(--ink) }
+.confirm p + p { margin-top: 0.5rem }
 .confirm-buttons button { min-height: 3rem }
 .confirm-buttons .danger { border-color: var(--short); background: var(--short); color: #fff }
 
 /* Toasts go at the top, clear of the controls. A new one goes below, so that no other moves. */
-.toasts { --toasts-inset: 4rem 1rem auto auto; width: min(100vw - 2rem, 26rem) }
+.toasts { --toasts-inset: var(--toasts-top, 4rem) 1rem auto auto; width: min(100vw - 2rem, 26rem) }
 .toasts:popover-open { display: flex; flex-direction: column-reverse }
 .toast { width: 100%; border: 2px solid var(--ink); font-size: 1rem; font-weight: 700 }
 .toast button { flex: none; min-width: 2.75rem; min-height: 2.75rem; color: var(--ink) }
 .toast kbd { display: none }
+
+/* Stet draws the notice of a failed save. It goes at the top too, and the toasts make way. */
+#notices { inset: 4rem 1rem auto auto; width: min(100vw - 2rem, 26rem); margin: 0; padding: 0 }
+#notices button { flex: none; min-width: 2.75rem; min-height: 2.75rem; margin: 0; padding: 0 0.4rem }
+.editor #notices { top: 0.5rem }
+.toasts.below-notice { --toasts-top: 9rem }
+
+#notices p {
+  display: flex;
+  align-items: center;
+  justify-content: space-between;
+  gap: 0.25rem;
+  margin: 0;
+  padding: 0.3rem 0.2rem 0.3rem 0.7rem;
+  border: 2px solid var(--ink);
+  border-radius: inherit;
+  background: #fff1c7;
+  color: var(--ink);
+  font-size: 1rem;
+  font-weight: 700;
+  line-height: 1.25;
+}
+
+/* Here the limit's control is at the top, and the sheet's controls can reach the top right. */
+@media (min-width: 60rem), (max-height: 28rem) {
+  #notices { inset: auto auto 0.5rem 1rem }
+  .editor #notices { bottom: auto; max-width: 50vw }
+  .toasts.below-notice { --toasts-top: initial }
+}
 
 :root:has(:modal) { overflow: hidden }

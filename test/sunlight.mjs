@@ -29,6 +29,7 @@ const dozen = {
   services: ["payments-api", "payments-worker", `${"W".repeat(39)}1`, `${"W".repeat(39)}2`, ..."ABCDEFGH"]
     .map((name, id) => ({ id, name, instances: 2, minimum: 9999, wanted: 9999, today: 5000 })),
 };
+const failedSave = [{ find: "main", fillStorage: true }, limit("401"), see("#notices button")];
 const rightToLeft = [...rename("Checkout", "קופה"), ...rename("Search", "Search\u202e")];
 
 // Each has a name, how many large numbers it shows, and the steps that lead to it from the sample.
@@ -45,7 +46,8 @@ const screens = [
   ["nothing to change", 1, [follow(cron({ today: 10 })), see(".settled")]],
   ["a blank for today", 1, [follow(cron({})), see(".remark")]],
   ["a refusal", 5, [limit("lots"), see(".toast")]],
-  ["a failed save", 5, [{ find: "main", fillStorage: true }, limit("401"), see("#notices button")]],
+  ["a failed save", 5, failedSave],
+  ["a failed save, over a question", 5, [...failedSave, click(".heading button"), see(".confirm #notices")]],
   ["a copy", 5, [click(".sending .primary"), see(".toast[data-kind=success]")]],
   ["a removal", 4, [adjust("Mailer"), click(".remove"), see(".toast")]],
   ["a question", 5, [click(".heading button"), see(".confirm-buttons")]],

@@ -1,4 +1,5 @@
 import icons { Icon }
+import notices
 import widgets/dialog
 import widgets/toasts
 import ./double_press
@@ -59,6 +60,6 @@ view Page() {
     <Editor/>
     <LinkOffer/>
     <dialog.ConfirmDialog/>
-    <toasts.ToastList/>
+    <toasts.ToastList class.below-notice={not notices.all.is_empty()}/>
   </div>
 }

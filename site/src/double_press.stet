@@ -30,7 +30,7 @@ fn note_press(event: MouseEvent) {
   if @is_dropping {
     swallow(event)
   } else {
-    cover = event.target_element?.closest("dialog, .toast")
+    cover = event.target_element?.closest("dialog, .toast, #notices p")
     @last_press = cover.map(it => CoverPress { event, cover: it, at: Clock.now() })
   }
 }
