@@ -10,15 +10,6 @@ It has been tried only in Chromium, and not on a real phone.
     stet test --scripts  # runs the tests, some of which need Chromium
     stet release         # writes the site to site/dist
 
-## An open question
-
-**May "Room for 3 more instances" leave too little for a deploy?** The ticket counts extra instances
-out of the spare connections alone. But a service that grows also costs more to redeploy, and the brief
-says that the limit holds even during the costliest deployment. Where the two clash, the page keeps the
-brief's rule, and gives the lower figure. Take Web, with 2 instances, a share of 50 and 50 spare, in the
-ticket's case 4 at a limit of 272. A third instance would fit, but its next deploy would peak at 322. So
-it has no room until the limit is 322. None of the ticket's own figures is affected.
-
 ## Using it
 
 Set the **connection limit** to what the services may use between them, leaving out any connections
@@ -26,7 +17,7 @@ that you keep for yourself. Tap **Adjust**, or a vessel, to set a service's inst
 each can run on, and what each would like. Each card gives the pool size per instance, a sentence on
 what capped it, the limit at which it would grow, and how many more instances it has room for. **Copy
 summary** and **Copy link** are for the teams. The plan is kept in your browser, and **Undo** works
-until you reload.
+until you reload or close the tab.
 
 Give each service the size that it **runs today**, and **the rollout** lists the steps to take. Carry
 out the first, and tap **Mark done**, which sets what that service runs to its share. While there are
@@ -195,6 +186,11 @@ a plan is built without a proof, as after a move.
 - **Connections may sit idle,** since a higher limit must never shrink a pool. At a limit of 400, a
   service with 100 instances gets 1, a service with one instance that would like 50 gets 2, and 198
   stay spare.
+- **A service's room has to leave it enough to redeploy,** since one that grows also costs more to
+  double. Take Web, with 2 instances, a share of 50 and 50 spare, at a limit of 272. A third instance
+  would fit, but its next deploy would peak at 322. So it has no room until the limit is 322.
+- **The choice of restarts stands,** with one step for each service, even where another way would avoid
+  an outage.
 - **Look-alike names count as different,** such as "Search" and the same with a Cyrillic "а".
 - **A link replaces the one plan, after asking.** Undo in that tab brings yours back, but only until
   the tab is reloaded or closed, as the question says.
@@ -202,6 +198,15 @@ a plan is built without a proof, as after a move.
 - The tie-break, the shortfall's deployment room, the ranges, the handling of duplicate names, and the
   sunlight and thumb sizes all stand as they're given here. Those sizes cover the rollout, what its
   steps assume, the room and the notice of a failed save too.
+
+## Known limits
+
+The owner has accepted these.
+
+- A name that's only a blank Braille character is accepted, though it can't be seen.
+- A limit beyond the slider's end drops onto the track when the slider is moved.
+- On a phone turned sideways, the sheet opens with its name out of sight.
+- With text at 150%, the page doesn't fit a phone.
 
 ## Smaller decisions
 
