@@ -35,6 +35,13 @@ fn note_press(event: MouseEvent) {
   }
 }
 
+// This ends the press, since the next click may come with no mousedown, as a screen reader's can.
+fn note_click(event: MouseEvent) {
+  // A click that comes from a key has a count of 0.
+  if @is_dropping and event.detail > 0 { swallow(event) }
+  @is_dropping = false
+}
+
 fn swallow(event: Event) {
   event.prevent_default()
   event.stop_immediate_propagation()
@@ -43,7 +50,5 @@ fn swallow(event: Event) {
 // This listens for as long as the element that mounts it is there.
 pub fn guard() {
   window.on_mousedown(event => note_press(event), capture: true)
-
-  // A click that comes from a key has a count of 0.
-  window.on_click(event => if @is_dropping and event.detail > 0 { swallow(event) }, capture: true)
+  window.on_click(event => note_click(event), capture: true)
 }
