@@ -51,11 +51,11 @@ Ties go by name. There are no steps during a shortfall, or while any "Runs today
 sizes change nobody's share, and reordering the services changes no step.
 
 **Undo** is each tab's own, and goes back up to 1,000 steps. A change from another tab clears it, and
-Redo too, so one tab can't undo another's work. The exception is a plan of your own that a link replaced,
-which is any plan but the sample. In the tab that opened the link, Undo brings back each of those, latest
-first, whatever other tabs have done and however many steps have come since. Redo then returns to the
-plan as it stood just before that Undo. This lasts until that tab is reloaded or closed. Once a plan has
-been brought back it's like any other, unless Redo replaces it again.
+Redo too, so one tab can't undo another's work. The exception is a plan of your own that a link replaced.
+In the tab that opened the link, Undo brings back each of those, latest first, whatever other tabs have
+done and however many steps have come since. Redo then returns to the plan as it stood just before that
+Undo. This lasts until that tab is reloaded or closed. Any plan but the sample counts as your own. Once
+one has been brought back it's like any other, unless Redo replaces it again.
 
 ### What the steps assume
 
@@ -120,7 +120,8 @@ terms apart from the code.
 - Reordering the services changes no step.
 - Planning always ends, and never crashes.
 
-Those figures are for the instances that are entered, which may not be [those that run](#what-the-steps-assume).
+Those figures are for the instances that are entered, which may not be
+[those that run](#what-the-steps-assume).
 
 **The names,** in [plan.stet](site/src/plan.stet): adding, adjusting or removing a service, or opening a
 save or a link, leaves each service with an id and a name of its own, and every name passes the page's
@@ -156,8 +157,8 @@ a plan is built without a proof, as after a move.
 - **The screen and the summary.** An [audit](site/src/audit.tests) reads them back. The pool sizes have
   to fit every deployment and match the model, and during a shortfall there may be none anywhere.
   The steps, the caution before them and their outage warnings have to match their model too, and the
-  rollout's button has to count them. The card, the sheet and the summary have to give the room that a model finds by adding
-  one instance at a time.
+  rollout's button has to count them. The card, the sheet and the summary have to give the room
+  that a model finds by adding one instance at a time.
   It runs on generated plans, on generated changes in two tabs, and during random use, where it reads
   the screen after every step and the summary after every tenth.
 - **Links and Undo.** In generated sessions in two tabs, Undo has to give back every plan that a link
@@ -256,4 +257,5 @@ extra/undo, which can't spare some steps when it forgets the rest.
 In site/src, `water` and `filling` work out the shares, and `allocation`, `wording` and `message`
 explain them and give each service's room. `rollout` plans a step for each `change`, and `restarts`
 chooses which have to be restarts. `plan` and `names` cover what's entered, `state` keeps it,
-`history` has what can be undone, and `views/` draws it. `double_press` drops the rest of a press that closed something.
+`history` has what can be undone, and `views/` draws it. `double_press` drops the rest of a press that
+closed something.
