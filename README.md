@@ -208,6 +208,8 @@ The owner has accepted these.
 - A limit beyond the slider's end drops onto the track when the slider is moved.
 - On a phone turned sideways, the sheet opens with its name out of sight.
 - With text at 150%, the page doesn't fit a phone.
+- On a sideways phone, a toast can cover the limit's controls.
+- On a small phone, the failed save's notice can cover part of the sheet's name field.
 
 ## Smaller decisions
 
