@@ -1,6 +1,6 @@
 import test_tabs { BrowserTab, css, open_tab, wait }
 import ./helpers { services_of }
-import ./page_helpers { enter, open_plan, percent_of, sizes }
+import ./page_helpers { enter, move_to_chromium, open_plan, percent_of, sizes, slider }
 import ./plan { Plan }
 
 with test_tabs
@@ -44,11 +44,11 @@ test "the limit can be typed, nudged and slid" {
   expect tab.texts(css(".reason"))[1]
     == "Fewer instances go first, so it waits behind Checkout, "
       + "whose next step takes 8 connections, and only 7 are spare."
-  tab.type("Slide the connection limit", "639")
+  tab.type(slider, "639")
   expect sizes(tab) == "20 16 18 5 21"
   tab.click("Increase Connection limit")
   expect sizes(tab) == "20 16 18 5 22"
-  expect tab.value("Connection limit") == "640" and tab.value("Slide the connection limit") == "640"
+  expect tab.value("Connection limit") == "640" and tab.value(slider) == "640"
 }
 
 test "a nudge goes on from a number that has only been typed" {
@@ -169,9 +169,8 @@ test "only a service that has all it asked for is drawn as full" {
 
 test "the slider's track changes color at 112 and at 640, out of 768" {
   tab = open_tab("/")
-  expect tab.attribute("Slide the connection limit", "max") == some("768")
-  expect tab.attribute("Slide the connection limit", "style")
-    == some("--minimums: 14%; --everything: 83%;")
+  expect tab.attribute(slider, "max") == some("768")
+  expect tab.attribute(slider, "style") == some("--minimums: 14%; --everything: 83%;")
 }
 
 test "the tie-breaking rule is explained" {
@@ -221,7 +220,7 @@ test "a button stays under the thumb while the result above it changes" {
 test "a press lands, though it enters a limit that moves the results" {
   tab = open_tab("/")
   tab.resize(each(390, 1280), 800)
-  _ = tab.bounding_box("Undo")  // This moves the test to a browser that has a layout.
+  move_to_chromium(tab)
   tab.type("Connection limit", "99")
   if each(true, false) { tab.tap("Adjust Search") } else { tab.click("Adjust Search") }
   expect tab.texts(css(".editor .no-size")) == ["No pool size: the limit is 13 connections short."]
@@ -238,7 +237,7 @@ test "a notice can be dismissed though the press itself brings up another" {
   tab.click("Copy summary")
   tab.type("Connection limit", "lots")
   expect tab.is_visible("Copied the summary.")
-  _ = tab.bounding_box("Dismiss")  // This moves the test to a browser that has a layout.
+  move_to_chromium(tab)
   tab.click("Dismiss")
   wait(1s)
   expect not tab.is_visible("Copied the summary.")

@@ -1,12 +1,8 @@
-import json
 import test_tabs { BrowserTab, css, open_tab, wait }
-import ./message { link_fragment }
-import ./page_helpers { enter, sizes }
+import ./page_helpers { as_saved, enter, link_at_640, move_to_chromium, sizes, slider }
 import ./plan { Plan, sample }
 
 with test_tabs
-
-const slider = "Slide the connection limit"
 
 fn click_at(tab: BrowserTab, target: Str, x: F64, y: F64) {
   tab.point_at(target, x, y)
@@ -18,7 +14,7 @@ test "a double click on Done leaves the limit alone, and a later click on the sl
   tab = open_tab("/")
   tab.resize(each(900, 600), 800)
   tab.click("Adjust Search")
-  _ = tab.bounding_box("Done")  // This moves the test to a browser that has a layout.
+  move_to_chromium(tab)
   tab.double_click("Done")
   expect tab.count(css(".editor")) == 0 and tab.value("Connection limit") == "400"
   expect sizes(tab) == "11 10 11 5 14" and tab.is_disabled("Undo")
@@ -32,7 +28,7 @@ test "a double click on Remove removes the service, and does nothing more" {
   tab = open_tab("/")
   tab.resize(900, 800)
   tab.click("Adjust Search")
-  _ = tab.bounding_box("Remove")  // This moves the test to a browser that has a layout.
+  move_to_chromium(tab)
   tab.double_click("Remove")
   expect tab.value("Connection limit") == "400" and sizes(tab) == "12 11 5 14"
   tab.click("Undo")
@@ -61,9 +57,7 @@ type Press = click | double_click | drifting_clicks | double_tap
 // The clicks are fired, so that the page stays at the top.
 fn bring_up(tab: BrowserTab, cover: Cover) {
   if cover is :sheet | :link_over_sheet { tab.fire_event("Adjust Search", "click") }
-  if cover is :link | :link_over_sheet {
-    tab.visit("/#{link_fragment(Plan { ..sample(), limit: 640 })}")
-  }
+  if cover is :link | :link_over_sheet { tab.visit(link_at_640()) }
 
   if cover == :question { tab.fire_event("Clear all", "click") }
   if cover == :toast { enter(tab, "Connection limit", "lots") }
@@ -105,7 +99,7 @@ fn leave_by(tab: BrowserTab, exit: Exit, press: Press) {
 }
 
 fn ending_of(tab: BrowserTab, exit: Exit, press: Press) -> (Text?, Int, Text) {
-  tab.store(:local, "plan", json.encode(Plan { ..sample(), limit: 410 }.written()))
+  tab.store(:local, "plan", as_saved(Plan { ..sample(), limit: 410 }))
   tab.reload()
   bring_up(tab, exit.cover)
   leave_by(tab, exit, press)

@@ -1,25 +1,19 @@
 // Enter, or leaving a field, enters what it shows or refuses it, whatever happened before.
-import json
 import test_tabs { BrowserTab, css, open_tab }
-import ./page_helpers { enter }
+import ./page_helpers { Field, as_saved, enter, move_to_chromium }
 import ./plan { Plan, sample }
 
 with test_tabs
-
-table Field | label: Str         | first: Str | refusal: Str {
-  limit     | "Connection limit" | "400"      | "“Connection limit” stays at"
-  title     | "Name"             | "Reports"  | "A name needs"
-  instances | "Instances"        | "1"        | "“Instances” stays at"
-  minimum   | "Needs at least"   | "14"       | "“Needs at least” stays at"
-  wanted    | "Would like"       | "22"       | "“Would like” stays at"
-  today     | "Runs today"       | "22"       | "“Runs today” stays at"
-}
 
 // Each of these comes after some typing, and leaves the focus in the field.
 type Interruption = another_tab | nudge | entry | refusal
 
 // No field takes this, since it can't be seen.
 const junk = "\u{ad}"
+
+fn refusal_in(field: Field) -> Text {
+  if field == :title { "A name needs" } else { "“{field.label}” stays at" }
+}
 
 // The sample, with 20 in this field.
 fn with_twenty(field: Field) -> Plan {
@@ -35,8 +29,6 @@ fn with_twenty(field: Field) -> Plan {
 
   plan
 }
-
-fn as_saved(plan: Plan) -> Text? { json.encode(plan.written()) }
 
 fn interrupt(tab: BrowserTab, field: Field, interruption: Interruption) {
   tab.type(field.label, "19")
@@ -54,21 +46,22 @@ test "in any field, Enter or leaving enters what it shows, or refuses it once" {
   set_time_limit(120s)
   (field, key) = (each(Field.all), each("enter", "tab"))
   tab = open_tab("/")
-  _ = tab.bounding_box("Undo")  // This moves the test to Chromium, whose events are what's tested.
+  move_to_chromium(tab)
   for interruption in Interruption.all {
-    for text in [field.first, junk] {
+    for is_junk in [false, true] {
       tab.store(:local, "plan", none)
       tab.reload()
       if field != :limit { tab.click("Adjust Reports") }
+      text = if is_junk { junk } else { tab.value(field.label) }
       interrupt(tab, field, interruption)
-      refusals = tab.count(css(".toast"), showing: field.refusal)
+      refusals = tab.count(css(".toast"), showing: refusal_in(field))
       tab.type(field.label, text)
       tab.press(key)
 
-      (plan, shown) = if text == junk { (with_twenty(field), "20") } else { (sample(), text) }
-      expect tab.stored(:local, "plan") == as_saved(plan)
+      (plan, shown) = if is_junk { (with_twenty(field), "20") } else { (sample(), text) }
+      expect tab.stored(:local, "plan") == some(as_saved(plan))
       expect tab.value(field.label) == shown and not tab.is_visible("Not entered")
-      expect tab.count(css(".toast"), showing: field.refusal) == refusals + Int(text == junk)
+      expect tab.count(css(".toast"), showing: refusal_in(field)) == refusals + Int(is_junk)
     }
   }
 }

@@ -13,6 +13,9 @@ pub const two_apis = `{"limit":40,"services":[`
   + `{"id":0,"name":"Api","instances":2,"minimum":1,"wanted":9},`
   + `{"id":1,"name":"Api","instances":3,"minimum":1,"wanted":9}]}`
 
+// The same with a name for each, so that it opens. It's from before "Runs today" was added.
+pub const web_and_api = two_apis.replace_first("Api", "Web")
+
 // Makes services named "A" to "Z", and then "AA" and so on, from (instances, minimum, wanted).
 pub fn services_of(rows: [(Int, Int, Int)]) -> List<Service> {
   List.filled_by(rows.size, id => {

@@ -1,8 +1,36 @@
+import codec
+import json
 import test_tabs { BrowserTab, css, open_tab }
 import ./message { link_fragment }
-import ./plan { Plan }
+import ./plan { Plan, sample }
 
-pub fn open_plan(plan: Plan) -> BrowserTab { open_tab("/#{link_fragment(plan)}") }
+pub const slider = "Slide the connection limit"
+
+// Everything that can be typed in. All but the limit are in the sheet.
+pub table Field | label: Str {
+  limit         | "Connection limit"
+  title         | "Name"
+  instances     | "Instances"
+  minimum       | "Needs at least"
+  wanted        | "Would like"
+  today         | "Runs today"
+}
+
+pub fn address_of(plan: Plan) -> Text { "/#{link_fragment(plan)}" }
+
+// At this limit, every service in the sample has all that it would like.
+pub fn link_at_640() -> Text { address_of(Plan { ..sample(), limit: 640 }) }
+
+// A link that holds `text`, which needn't be a plan.
+pub fn link_holding(text: Str) -> Text { "/#plan={codec.base64_url(text)}" }
+
+pub fn open_plan(plan: Plan) -> BrowserTab { open_tab(address_of(plan)) }
+
+pub fn as_saved(plan: Plan) -> Text { json.encode(plan.written()) }
+
+// The simulated browser has no layout, and its events aren't quite a real one's. Stet runs a test
+// in Chromium instead if it measures anything.
+pub fn move_to_chromium(tab: BrowserTab) { _ = tab.bounding_box(css("body")) }
 
 // Types into a field and presses Enter.
 pub fn enter(tab: BrowserTab, label: Str, text: Str) {

@@ -1,13 +1,11 @@
 // Whatever the administrator does, the screen and the summary keep the rules after every step.
-import codec
 import json
 import test_tabs { BrowserTab, css, open_blank_tab, open_tab, wait }
 import ./audit { audit_screen, audit_summary }
 import ./by_hand
 import ./every_order
-import ./helpers { Amount, Outline, amount_of, least_limit, services_of, two_apis }
-import ./message { link_fragment }
-import ./page_helpers { enter, open_plan, sizes }
+import ./helpers { Amount, Outline, amount_of, least_limit, services_of, web_and_api }
+import ./page_helpers { Field, address_of, enter, link_holding, open_plan, sizes }
 import ./plan { Plan, WrittenPlan, sample }
 import ./service { Service }
 
@@ -51,12 +49,7 @@ test "a plan of any size keeps the rules, down to the limit at which it falls sh
 
 // Random steps are audited against the plan that the page saved, which could itself be wrong. So
 // these steps are also taken on a plain list, which says what the plan should be.
-table Field | label: Str {
-  instances | "Instances"
-  minimum   | "Needs at least"
-  wanted    | "Would like"
-  today     | "Runs today"
-}
+type ServiceNumber = Field where it is :instances | :minimum | :wanted | :today
 
 // The limit is counted from what the minimums need, so that many steps start or end a shortfall.
 type Margin = Int where -3 <= it <= 600
@@ -64,7 +57,7 @@ type Margin = Int where -3 <= it <= 600
 // Moves are left to the random steps, since they need Chromium, which is too slow for so many runs.
 type Step =
   | limit(Margin)
-  | set(place: u8, field: Field, amount: Amount)
+  | set(place: u8, field: ServiceNumber, amount: Amount)
   | clear_today(place: u8)
   | mark_done
   | add
@@ -118,12 +111,13 @@ fn take_step(tab: BrowserTab, plan: Plan, step: Step) -> Plan {
   Plan { ..plan, services }
 }
 
-fn with_entry(service: Service, field: Field, entry: Int) -> Service {
+fn with_entry(service: Service, field: ServiceNumber, entry: Int) -> Service {
   match field {
     :instances => Service { ..service, instances: entry }
     :minimum => Service { ..service, minimum: entry, wanted: max(entry, service.wanted) }
     :wanted => if entry < service.minimum { service } else { Service { ..service, wanted: entry } }
     :today => Service { ..service, today: entry }
+    :limit | :title => panic("{field.label} isn't one of a service's numbers")
   }
 }
 
@@ -207,7 +201,7 @@ test "every limit that the page names can be entered as it's written" {
 type Arrival = saved_before | saved_by_another_tab | linked | linked_again
 
 test "the page warns of damage just when it can't show the plan that it was given" {
-  whole = two_apis.replace_first("Api", "Web")
+  whole = web_and_api
   text = each(whole, "", "null", whole[..60], whole.replace("40", "0"), whole.replace("9", "0"))
   tab = open_blank_tab()
   match each(Arrival.all) {
@@ -219,10 +213,10 @@ test "the page warns of damage just when it can't show the plan that it was give
       tab.visit("/")
       tab.store(:local, "plan", text)
     }
-    :linked => tab.visit("/#plan={codec.base64_url(text)}")
+    :linked => tab.visit(link_holding(text))
     :linked_again => {
       tab.visit("/#plan=cut")
-      tab.visit("/#plan={codec.base64_url(text)}")
+      tab.visit(link_holding(text))
     }
   }
 
@@ -267,7 +261,7 @@ test "Undo gives back every plan that a link replaced, and otherwise only the ta
     match visit.errand {
       :change => enter(tab, "Connection limit", "{fresh}")
       :follow_link => {
-        tab.visit("/#{link_fragment(Plan { limit: fresh, services: [] })}")
+        tab.visit(address_of(Plan { limit: fresh, services: [] }))
         if before != sample().limit {
           tab.click("Open it")
           debts[here].owed.push(before)

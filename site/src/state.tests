@@ -1,10 +1,7 @@
-import codec
-import json
 import test_tabs { BrowserTab, css, open_blank_tab, open_tab, wait }
-import ./helpers { two_apis }
-import ./message { link_fragment }
-import ./page_helpers { enter, sizes, todays }
-import ./plan { sample }
+import ./helpers { two_apis, web_and_api }
+import ./page_helpers { as_saved, enter, link_at_640, link_holding, sizes, todays }
+import ./plan { Plan, sample }
 
 with test_tabs
 
@@ -36,11 +33,10 @@ test "an old save with two services of one name is kept, and the second gets a n
 }
 
 test "a save or a link from before the rollout opens as it did, with nothing for today" {
-  older = two_apis.replace_first("Api", "Web")
   tab = open_blank_tab()
   is_saved = each(true, false)
-  if is_saved { tab.store(:local, "plan", older) }
-  tab.visit(if is_saved { "/" } else { "/#plan={codec.base64_url(older)}" })
+  if is_saved { tab.store(:local, "plan", web_and_api) }
+  tab.visit(if is_saved { "/" } else { link_holding(web_and_api) })
   expect sizes(tab) == "5 5" and todays(tab) == "blank blank" and tab.count(css(".toast")) == 0
 }
 
@@ -142,7 +138,7 @@ test "changes that couldn't be saved aren't lost to the older save" {
 
 test "a tab that slept through another's work doesn't save over it" {
   tab = open_tab("/")
-  tab.store(:local, "plan", two_apis.replace_first("Api", "Web"), is_heard: false)
+  tab.store(:local, "plan", web_and_api, is_heard: false)
   enter(tab, "Connection limit", "640")
   tab.reload()
   expect tab.texts(css(".pool h3")) == ["Web", "Api"] and tab.value("Connection limit") == "640"
@@ -164,7 +160,7 @@ fn do_deed(tab: BrowserTab, deed: Deed) {
     :clear => for label in ["Clear all", "Remove all"] { tab.click(label) }
     :undo => if tab.is_enabled("Undo") { tab.click("Undo") }
     :redo => if tab.is_enabled("Redo") { tab.click("Redo") }
-    :follow_link => tab.visit("/#{link_fragment(Plan { ..sample(), limit: 640 })}")
+    :follow_link => tab.visit(link_at_640())
   }
 }
 
@@ -175,7 +171,7 @@ test "whatever it does next, a tab that missed a save ends up like one that hear
     tab = open_tab("/", browser: "{is_heard}")
     tab.click("Increase Connection limit")
     if deed != :undo { tab.click("Undo") }
-    tab.store(:local, "plan", json.encode(newer.written()), is_heard: is_heard)
+    tab.store(:local, "plan", as_saved(newer), is_heard: is_heard)
     do_deed(tab, deed)
 
     // A drop is announced by its place in the list that was dragged.

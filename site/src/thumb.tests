@@ -1,8 +1,6 @@
 // Measures the controls as Chromium lays them out on a phone.
 import test_tabs { BoundingBox, BrowserTab, css, open_blank_tab, wait }
-import ./message { link_fragment }
-import ./page_helpers { enter, sizes, summary_of }
-import ./plan { Plan, sample }
+import ./page_helpers { enter, link_at_640, sizes, slider, summary_of }
 
 with test_tabs
 
@@ -44,7 +42,7 @@ test "every control is large enough for a thumb" {
   expect awkward_controls(tab, ".editor") == []
   tab.click("Done")
 
-  tab.visit("/#{link_fragment(Plan { ..sample(), limit: 640 })}")
+  tab.visit(link_at_640())
   expect awkward_controls(tab, "dialog") == []
   tab.click("Keep mine")
 
@@ -71,7 +69,6 @@ fn is_within_reach(tab: BrowserTab, part: Str, width: Int, height: Int) -> Bool 
 
 // Takes the knob from about 400 to the sample's 768.
 fn slide_to_the_end(tab: BrowserTab) {
-  slider = "Slide the connection limit"
   track = tab.bounding_box(slider)
   tab.finger_down(slider, track.width * 401.0 / 768.0, track.height / 2.0)
   tab.finger_move(slider, track.width, track.height / 2.0)
@@ -104,11 +101,11 @@ test "every number can be adjusted by touch, in the lower half of an upright pho
 
 test "a scroll that starts on the slider leaves the limit alone" {
   tab = open_phone(390, 844)
-  tab.finger_down("Slide the connection limit", 320.0, 22.0)
-  tab.finger_move("Slide the connection limit", 322.0, -300.0)
+  tab.finger_down(slider, 320.0, 22.0)
+  tab.finger_move(slider, 322.0, -300.0)
   tab.finger_up()
   expect tab.bounding_box("Undo").y < 0.0
-  expect tab.value("Connection limit") == "400" and tab.value("Slide the connection limit") == "400"
+  expect tab.value("Connection limit") == "400" and tab.value(slider) == "400"
 }
 
 test "a second tap on Done lands on the slider, and leaves the limit alone" {
@@ -117,9 +114,9 @@ test "a second tap on Done lands on the slider, and leaves the limit alone" {
   wait(1s)
   done = tab.bounding_box("Done")
   tab.tap("Done")
-  track = tab.bounding_box("Slide the connection limit")
+  track = tab.bounding_box(slider)
   (x, y) = (done.x + done.width / 2.0, done.y + done.height / 2.0)
-  tab.finger_down("Slide the connection limit", x - track.x, y - track.y)
+  tab.finger_down(slider, x - track.x, y - track.y)
   tab.finger_up()
   expect tab.value("Connection limit") == "400"
 }
@@ -227,14 +224,13 @@ test "a scroll changes nothing, whichever control it starts on" {
 test "a finger that wobbles on the slider, or scrolls slowly, isn't sliding it" {
   tab = open_phone(390, 844)
   for (right, down) in [(3.0, 0.0), (-5.0, 2.0), (4.0, -30.0)] {
-    swipe(tab, "body", tab.bounding_box("Slide the connection limit"), right, down)
+    swipe(tab, "body", tab.bounding_box(slider), right, down)
     expect tab.value("Connection limit") == "400"
   }
 }
 
 test "a mouse or a key still moves the slider at once, even after a touch" {
   tab = open_phone(390, 844)
-  slider = "Slide the connection limit"
   tab.tap(slider)
   tab.press_in(slider, "right")
   expect tab.value("Connection limit") == "401"

@@ -1,12 +1,9 @@
-import codec
 import test_tabs { css, open_tab, wait }
-import ../helpers { two_apis }
-import ../page_helpers { enter, sizes }
+import ../helpers { two_apis, web_and_api }
+import ../page_helpers { address_of, enter, link_at_640, link_holding, sizes }
 import ../plan { sample }
 
 with test_tabs
-
-fn roomy_link() -> Text { "/#{message.link_fragment(Plan { ..sample(), limit: 640 })}" }
 
 test "the summary that's copied is of the plan as it stands" {
   tab = open_tab("/")
@@ -21,9 +18,9 @@ test "a link opens the same plan in another browser, and only once" {
   enter(sender, "Connection limit", "640")
   sender.click("Copy link")
   link = sender.copied() else ""
-  expect link.starts_with("http") and link.ends_with(roomy_link())
+  expect link.starts_with("http") and link.ends_with(link_at_640())
 
-  reader = open_tab(roomy_link(), browser: "phone")
+  reader = open_tab(link_at_640(), browser: "phone")
   expect sizes(reader) == "20 16 18 5 22"
   reader.click("Decrease Connection limit")
   reader.reload()
@@ -33,12 +30,12 @@ test "a link opens the same plan in another browser, and only once" {
 test "a link asks before it replaces someone's own plan" {
   tab = open_tab("/")
   enter(tab, "Connection limit", "200")
-  tab.visit(roomy_link())
+  tab.visit(link_at_640())
   expect tab.is_visible("Open the linked plan?")
   tab.click("Keep mine")
   expect tab.value("Connection limit") == "200"
 
-  other = open_tab(roomy_link())
+  other = open_tab(link_at_640())
   other.click("Open it")
   expect other.value("Connection limit") == "640"
   other.click("Undo")
@@ -51,7 +48,7 @@ test "Undo brings back a plan that a link replaced, though another tab has made 
   enter(first, "Name", "Mine")
   first.click("Done")
   wait(1s)
-  second = open_tab("/#{message.link_fragment(sample())}")
+  second = open_tab(address_of(sample()))
   second.click("Open it")
   wait(1s)
   first.click("Increase Connection limit")
@@ -67,7 +64,7 @@ test "it brings back each such plan, latest first, even after a link in another 
   (first, second) = (open_tab("/"), open_tab("/"))
   for (tab, own) in [(first, "200"), (first, "300"), (second, "500")] {
     enter(tab, "Connection limit", own)
-    tab.visit(roomy_link())
+    tab.visit(link_at_640())
     tab.click("Open it")
     wait(1s)
   }
@@ -85,29 +82,29 @@ test "it brings back each such plan, latest first, even after a link in another 
 test "the link's question says for how long that lasts" {
   tab = open_tab("/")
   enter(tab, "Connection limit", "200")
-  tab.visit(roomy_link())
+  tab.visit(link_at_640())
   expect tab.is_visible("Undo in this tab brings yours back, until the tab is reloaded or closed.")
 }
 
 test "a link that was cut short says so" {
-  tab = open_tab(roomy_link()[..100])
+  tab = open_tab(link_at_640()[..100])
   expect tab.is_visible("That link is damaged, so this isn't the plan that was sent.")
   expect tab.value("Connection limit") == "400"
 }
 
 test "that's no longer said once the whole link has been opened" {
-  tab = open_tab(roomy_link()[..100])
-  tab.visit(roomy_link())
+  tab = open_tab(link_at_640()[..100])
+  tab.visit(link_at_640())
   wait(1s)
   expect tab.value("Connection limit") == "640"
   expect not tab.is_visible("That link is damaged, so this isn't the plan that was sent.")
 }
 
 test "a link opens only if its services have different names" {
-  tab = open_tab("/#plan={codec.base64_url(two_apis.replace_first("Api", each("Api", " API")))}")
+  tab = open_tab(link_holding(two_apis.replace_first("Api", each("Api", " API"))))
   expect tab.is_visible("That link is damaged, so this isn't the plan that was sent.")
   expect tab.value("Connection limit") == "400"
 
-  tab.visit("/#plan={codec.base64_url(two_apis.replace_first("Api", "Web"))}")
+  tab.visit(link_holding(web_and_api))
   expect tab.value("Connection limit") == "40" and sizes(tab) == "5 5"
 }

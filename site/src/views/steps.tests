@@ -1,8 +1,7 @@
-import json
 import test_tabs { BrowserTab, css, open_tab, wait }
 import ../audit { audit_screen, audit_summary }
 import ../helpers { running, services_of }
-import ../page_helpers { enter, open_plan, sizes, summary_of, todays }
+import ../page_helpers { as_saved, enter, move_to_chromium, open_plan, sizes, summary_of, todays }
 import ../plan { Plan, sample }
 import ../service { Service }
 
@@ -190,7 +189,7 @@ test "a tab that slept through a change to the first step marks nothing" {
   tab = open_tab("/")
   var newer = sample()
   newer.adjust(1, each(:today(10), :today(none), :wanted(9)))
-  text = json.encode(newer.written())
+  text = as_saved(newer)
   tab.store(:local, "plan", text, is_heard: false)
   mark_first(tab)
   expect tab.is_visible("The steps have just changed, so nothing was marked.")
@@ -202,7 +201,7 @@ test "a tab that slept through a change to the first step marks nothing" {
 test "a press that enters a typed limit marks only the size that was shown" {
   tab = open_tab("/")
   tab.resize(390, 800)
-  _ = tab.bounding_box("Undo")  // This moves the test to a browser that has a layout.
+  move_to_chromium(tab)
   (limit, size) = each(("419", 20), ("401", 10))
   tab.type("Connection limit", limit)
   if each(true, false) { tab.tap("Mark done") } else { tab.click("Mark done") }
