@@ -1,6 +1,8 @@
-import test_tabs { BrowserTab, css, open_tab, wait }
+// A double click or tap does no more than a single one.
+import test_tabs { BoundingBox, BrowserTab, css, open_tab, wait }
 import ./page_helpers { as_saved, enter, link_at_640, move_to_chromium, sizes, slider }
 import ./plan { Plan, sample }
+import ./touch_helpers { is_rollout_in_sight, open_phone }
 
 with test_tabs
 
@@ -117,4 +119,57 @@ test "a double press that closes something does just what a single one does" {
   expect ending_of(tab, exit, :double_click) == single
   expect ending_of(tab, exit, :drifting_clicks) == single
   expect ending_of(tab, exit, :double_tap) == single
+}
+
+test "a second tap on Done lands on the slider, and leaves the limit alone" {
+  tab = open_phone(390, 844)
+  tab.tap("Adjust Mailer")
+  wait(1s)
+  done = tab.bounding_box("Done")
+  tab.tap("Done")
+  track = tab.bounding_box(slider)
+  (x, y) = (done.x + done.width / 2.0, done.y + done.height / 2.0)
+  tab.finger_down(slider, x - track.x, y - track.y)
+  tab.finger_up()
+  expect tab.value("Connection limit") == "400"
+}
+
+// Taps twice at one place on the screen, whatever has come to be there by the second time.
+fn double_tap(tab: BrowserTab, place: BoundingBox) {
+  for _ in 0..2 {
+    frame = tab.bounding_box(css("body"))
+    (x, y) = (place.x + place.width / 2.0, place.y + place.height / 2.0)
+    tab.finger_down(css("body"), x - frame.x, y - frame.y)
+    tab.finger_up()
+    wait(200ms)
+  }
+
+  wait(1s)
+}
+
+test "a double tap on Mark done marks one step, and presses nothing else" {
+  (width, height) = each((320, 568), (390, 844))
+  tab = open_phone(width, height)
+  for left in reverse 0..4 {
+    tab.hover("Mark done")  // This scrolls to it.
+    double_tap(tab, tab.bounding_box("Mark done"))
+    expect tab.count(css(".step")) == left and tab.count(css(".toast, dialog")) == 0
+  }
+}
+
+// For half a second, Stet drops a tap on a control that has taken the place of the one just tapped.
+test "a double tap on the rollout's button marks nothing, though Mark done comes up under it" {
+  (width, height) = each((320, 568), (390, 844))
+  tab = open_phone(width, height)
+  tab.tap("Rollout: 4 steps")
+  wait(1s)
+  landing = tab.bounding_box("Mark done")
+  tab.scroll_by(css("body"), 0.0, tab.bounding_box("Rollout: 4 steps").y - landing.y)
+  wait(1s)
+  expect (tab.bounding_box("Rollout: 4 steps").y - landing.y).abs() < 2.0
+
+  double_tap(tab, landing)
+  expect is_rollout_in_sight(tab) and tab.count(css(".step")) == 4 and tab.is_disabled("Undo")
+  tab.tap("Mark done")
+  expect tab.count(css(".step")) == 3
 }

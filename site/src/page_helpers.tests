@@ -2,7 +2,7 @@ import codec
 import json
 import test_tabs { BrowserTab, css, open_tab }
 import ./message { link_fragment }
-import ./plan { Plan, sample }
+import ./plan { Plan, WrittenPlan, sample }
 
 pub const slider = "Slide the connection limit"
 
@@ -56,4 +56,10 @@ pub fn percent_of(tab: BrowserTab, selector: Str) -> Int {
 // What each card says that its service runs today.
 pub fn todays(tab: BrowserTab) -> Text {
   tab.texts(css(".pool .today b")).join(" ").replace(" per instance", "")
+}
+
+pub fn saved_plan(tab: BrowserTab) -> Plan {
+  text = tab.stored(:local, "plan") else return sample()
+  WrittenPlan { limit, services } = json.decode<WrittenPlan>(text)
+  Plan { limit, services }
 }

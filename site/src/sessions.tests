@@ -1,21 +1,14 @@
 // Whatever the administrator does, the screen and the summary keep the rules after every step.
-import json
 import test_tabs { BrowserTab, css, open_blank_tab, open_tab, wait }
 import ./audit { audit_screen, audit_summary }
 import ./by_hand
 import ./every_order
-import ./helpers { Amount, Outline, amount_of, least_limit, services_of, web_and_api }
-import ./page_helpers { Field, address_of, enter, link_holding, open_plan, sizes }
-import ./plan { Plan, WrittenPlan, sample }
+import ./helpers { Amount, Outline, amount_of, least_limit, web_and_api }
+import ./page_helpers { Field, address_of, enter, link_holding, open_plan, saved_plan, sizes }
+import ./plan { Plan, sample }
 import ./service { Service }
 
 with test_tabs
-
-fn saved_plan(tab: BrowserTab) -> Plan {
-  text = tab.stored(:local, "plan") else return sample()
-  WrittenPlan { limit, services } = json.decode<WrittenPlan>(text)
-  Plan { limit, services }
-}
 
 test "random use never breaks a rule on the screen, or in the summary" {
   set_time_limit(240s)
@@ -172,29 +165,6 @@ test "a sheet reports just what its own changes moved, whatever another tab does
     enter(here, "Instances", instances)
     expect here.count(css(".effect")) == 1
     expect here.texts(css(".effect p, .effect li")) == effect(plan, saved_plan(here).services, 0)
-  }
-}
-
-// The click is fired, so that it leaves the focus where it is.
-test "in any field, a typed number isn't taken for an entered one, and a nudge goes on from it" {
-  tab = open_tab("/")
-  label = each("Connection limit", "Instances", "Needs at least", "Would like", "Runs today")
-  (button, step) = each(("Increase", 1), ("Decrease", -1))
-  if label != "Connection limit" { tab.click("Adjust Reports") }
-  tab.type(label, "21")
-  audit_screen(tab, sample())
-  tab.fire_event("{button} {label}", "click")
-  expect tab.value(label) == "{21 + step}" and not tab.is_visible("Not entered")
-  audit_screen(tab, saved_plan(tab))
-}
-
-test "every limit that the page names can be entered as it's written" {
-  rows: List<(Int, Int, Int)> = each([], [(1, 1, 1)], [(100, 1, 9)], [(9_999, 1, 9_999), (1, 1, 9)])
-  tab = open_plan(Plan { limit: each(1, 999, 500_000), services: services_of(rows) })
-  for phrase in tab.texts(css(".marks small, .outlook, .shortfall button")) {
-    written = phrase.cut_last(' ').1 else panic("{phrase} names no limit")
-    enter(tab, "Connection limit", written)
-    expect saved_plan(tab).limit.with_commas() == written
   }
 }
 

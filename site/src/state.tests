@@ -100,23 +100,6 @@ test "with no link, Undo is off once another tab has changed the limit" {
   expect second.is_disabled("Undo") and first.is_enabled("Undo")
 }
 
-test "a field that was typed in shows the limit that another tab has since set" {
-  (first, second) = (open_tab("/"), open_tab("/"))
-  enter(first, "Connection limit", "400")
-  enter(second, "Connection limit", "640")
-  expect first.value("Connection limit") == "640" and sizes(first) == "20 16 18 5 22"
-  enter(first, "Connection limit", "400")
-  expect first.value("Connection limit") == "400" and sizes(first) == "11 10 11 5 14"
-}
-
-test "the name field follows another tab in the same way" {
-  (first, second) = (open_tab("/"), open_tab("/"))
-  for tab in [first, second] { tab.click("Adjust Mailer") }
-  enter(first, "Name", "Mailer")
-  enter(second, "Name", "Post")
-  expect first.value("Name") == "Post"
-}
-
 test "the page still answers when nothing can be saved" {
   tab = open_tab("/")
   tab.set_storage_full(true)

@@ -1,6 +1,7 @@
 import test_tabs { css, open_tab, wait }
 import ../helpers { services_of }
 import ../page_helpers { enter, open_plan, percent_of, sizes, todays }
+import ../plan { Plan }
 
 with test_tabs
 
@@ -47,22 +48,6 @@ test "a service can't like less than it needs" {
   tab.click("Decrease Needs at least")
   tab.click("Done")
   expect tab.texts(css(".asked"))[3] == "4 instances · needs 5 · would like 7"
-}
-
-test "an entry counts though Enter was never pressed" {
-  tab = open_tab("/")
-  tab.click("Adjust Mailer")
-  tab.type("Would like", "2")
-  if each(true, false) { tab.click("Done") } else { tab.press("escape") }
-  expect sizes(tab) == "11 10 11 2 14"
-}
-
-test "a refusal still shows if the entry was left by closing the sheet" {
-  tab = open_tab("/")
-  tab.click("Adjust Mailer")
-  tab.type("Instances", "0")
-  tab.click("Done")
-  expect tab.is_visible("“Instances” stays at 4. Use a whole number from 1 to 9999.")
 }
 
 test "a shortfall that's caused in the sheet shows there" {

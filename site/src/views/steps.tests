@@ -4,6 +4,7 @@ import ../helpers { running, services_of }
 import ../page_helpers { as_saved, enter, move_to_chromium, open_plan, sizes, summary_of, todays }
 import ../plan { Plan, sample }
 import ../service { Service }
+import ../touch_helpers { is_rollout_in_sight, open_phone }
 
 with test_tabs
 
@@ -156,6 +157,29 @@ test "there's no such button during a shortfall, or while a size is blank" {
   expect tab.count(css(".to-rollout")) == 1
   enter(tab, label, entry)
   expect tab.count(css(".to-rollout")) == 0
+}
+
+test "a tap on the button above the cards brings the rollout into sight, and changes nothing" {
+  (width, height) = each((320, 568), (390, 844))
+  tab = open_phone(width, height)
+  address = tab.address()
+  expect tab.bounding_box("Rollout: 4 steps").y < tab.bounding_boxes(css(".pool"))[0].y
+  for _ in 0..2 {
+    expect not is_rollout_in_sight(tab)
+    tab.tap("Rollout: 4 steps")
+    expect is_rollout_in_sight(tab)
+    tab.scroll_by(css("body"), 0.0, -9000.0)
+  }
+
+  expect tab.is_disabled("Undo") and tab.stored(:local, "plan") is none and tab.address() == address
+}
+
+// At 655 the cards are shorter, so the rollout moves up as the limit is entered.
+test "that button brings the rollout into sight even if the tap enters a typed limit" {
+  tab = open_phone(320, 568)
+  tab.type("Connection limit", "655")
+  tab.tap("Rollout: 4 steps")
+  expect is_rollout_in_sight(tab) and sizes(tab) == "20 16 18 5 22"
 }
 
 test "a keyboard goes on from that button to the first step" {
