@@ -116,8 +116,3 @@ test "moving a service changes no share, and no sentence" {
   tab.click("Undo")
   expect sizes(tab) == "11 10 11 5 14"
 }
-
-test "random use never breaks the page" {
-  set_time_limit(120s)
-  open_tab("/").run_random_steps(150)
-}

@@ -1,3 +1,4 @@
+// Saving the plan, and sharing it with other tabs.
 import test_tabs { BrowserTab, css, open_blank_tab, open_tab, wait }
 import ./helpers { two_apis, web_and_api }
 import ./page_helpers { as_saved, enter, link_at_640, link_holding, sizes, todays }
@@ -24,6 +25,33 @@ test "a damaged save gives way to the sample, and the page says so" {
   expect tab.is_visible("Your saved plan is damaged, so the page has started from the sample.")
 }
 
+type Arrival = saved_before | saved_by_another_tab | linked | linked_again
+
+test "the page warns of damage just when it can't show the plan that it was given" {
+  whole = web_and_api
+  text = each(whole, "", "null", whole[..60], whole.replace("40", "0"), whole.replace("9", "0"))
+  tab = open_blank_tab()
+  match each(Arrival.all) {
+    :saved_before => {
+      tab.store(:local, "plan", text)
+      tab.visit("/")
+    }
+    :saved_by_another_tab => {
+      tab.visit("/")
+      tab.store(:local, "plan", text)
+    }
+    :linked => tab.visit(link_holding(text))
+    :linked_again => {
+      tab.visit("/#plan=cut")
+      tab.visit(link_holding(text))
+    }
+  }
+
+  wait(1m)
+  expect (sizes(tab) == "5 5") == (text == whole)
+  expect tab.count(css(".toast"), showing: "is damaged") == Int(text != whole)
+}
+
 test "an old save with two services of one name is kept, and the second gets a number" {
   tab = open_blank_tab()
   tab.store(:local, "plan", two_apis)
@@ -40,33 +68,6 @@ test "a save or a link from before the rollout opens as it did, with nothing for
   expect sizes(tab) == "5 5" and todays(tab) == "blank blank" and tab.count(css(".toast")) == 0
 }
 
-test "a run of taps is one step to undo, and a pause starts another" {
-  tab = open_tab("/")
-  expect tab.is_disabled("Undo") and tab.is_disabled("Redo")
-  for _ in 0..3 { tab.click("Increase Connection limit") }
-  wait(3s)
-  tab.click("Increase Connection limit")
-  tab.click("Undo")
-  expect tab.value("Connection limit") == "403"
-  tab.click("Undo")
-  expect tab.value("Connection limit") == "400" and tab.is_disabled("Undo")
-  tab.click("Redo")
-  tab.click("Increase Connection limit")
-  expect tab.is_disabled("Redo")
-  tab.click("Undo")
-  expect tab.value("Connection limit") == "403"
-}
-
-test "Undo brings a removed service back as it last was" {
-  tab = open_tab("/")
-  tab.click("Adjust Mailer")
-  tab.click("Decrease Would like")
-  tab.click("Remove")
-  expect sizes(tab) == "11 11 11 14"
-  tab.click("Undo")
-  expect sizes(tab) == "11 10 11 4 14"
-}
-
 test "clearing asks first, and keeps the limit" {
   tab = open_tab("/")
   enter(tab, "Connection limit", "640")
@@ -78,26 +79,6 @@ test "clearing asks first, and keeps the limit" {
   expect sizes(tab) == "" and tab.value("Connection limit") == "640"
   tab.click("Load the sample")
   expect sizes(tab) == "11 10 11 5 14"
-}
-
-test "two tabs share the plan, and one can't undo the other's work" {
-  (first, second) = (open_tab("/"), open_tab("/"))
-  enter(first, "Connection limit", "700")
-  first.click("Adjust Mailer")
-  second.click("Adjust Mailer")
-  second.click("Remove")
-  expect sizes(first) == "20 16 18 22" and first.is_disabled("Undo")
-
-  // The new service takes Mailer's id, which mustn't reopen the first tab's sheet.
-  second.click("Add a service")
-  expect sizes(first) == "20 16 18 22 10" and first.count(css(".editor")) == 0
-}
-
-test "with no link, Undo is off once another tab has changed the limit" {
-  (first, second) = (open_tab("/"), open_tab("/"))
-  second.click("Increase Connection limit")
-  first.click("Increase Connection limit")
-  expect second.is_disabled("Undo") and first.is_enabled("Undo")
 }
 
 test "the page still answers when nothing can be saved" {

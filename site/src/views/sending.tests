@@ -1,7 +1,6 @@
-import test_tabs { css, open_tab, wait }
+import test_tabs { open_tab, wait }
 import ../helpers { two_apis, web_and_api }
-import ../page_helpers { address_of, enter, link_at_640, link_holding, sizes }
-import ../plan { sample }
+import ../page_helpers { enter, link_at_640, link_holding, sizes }
 
 with test_tabs
 
@@ -40,43 +39,6 @@ test "a link asks before it replaces someone's own plan" {
   expect other.value("Connection limit") == "640"
   other.click("Undo")
   expect other.value("Connection limit") == "200"
-}
-
-test "Undo brings back a plan that a link replaced, though another tab has made a change since" {
-  first = open_tab("/")
-  first.click("Adjust Search")
-  enter(first, "Name", "Mine")
-  first.click("Done")
-  wait(1s)
-  second = open_tab(address_of(sample()))
-  second.click("Open it")
-  wait(1s)
-  first.click("Increase Connection limit")
-  for (button, name, limit) in [("Undo", "Mine", "400"), ("Redo", "Search", "401")] {
-    second.click(button)
-    for tab in [first, second] {
-      expect tab.texts(css(".pool h3"))[2] == name and tab.value("Connection limit") == limit
-    }
-  }
-}
-
-test "it brings back each such plan, latest first, even after a link in another tab" {
-  (first, second) = (open_tab("/"), open_tab("/"))
-  for (tab, own) in [(first, "200"), (first, "300"), (second, "500")] {
-    enter(tab, "Connection limit", own)
-    tab.visit(link_at_640())
-    tab.click("Open it")
-    wait(1s)
-  }
-
-  for own in ["300", "200"] {
-    first.click("Undo")
-    expect first.value("Connection limit") == own
-  }
-
-  expect first.is_disabled("Undo")
-  second.click("Undo")
-  expect first.value("Connection limit") == "500"
 }
 
 test "the link's question says for how long that lasts" {

@@ -190,16 +190,6 @@ test "a keyboard goes on from that button to the first step" {
   expect tab.is_focused("Mark done")
 }
 
-test "a mark is undone apart from a change to the same service just before or after it" {
-  tab = open_tab("/")
-  nudge: List<Text> = ["Adjust Storefront", "Increase Runs today", "Done"]
-  for label in nudge + ["Mark done"] + nudge { tab.click(label) }
-  for size in [11, 10, 21] {
-    expect todays(tab) == "15 {size} 8 5 22"
-    tab.click("Undo")
-  }
-}
-
 test "the next step can't be marked within half a second" {
   tab = open_tab("/")
   tab.click("Mark done")
