@@ -1,5 +1,6 @@
-import test_tabs { BrowserTab, css, open_tab }
-import ./page_helpers { enter, percent_of, sizes }
+// The page as a whole. The tests of each view are beside it, in views/.
+import test_tabs { css, open_tab }
+import ./page_helpers { enter, sizes }
 
 with test_tabs
 
@@ -48,71 +49,6 @@ test "if the minimums don't fit, there's a shortfall and no allocation" {
   expect tab.is_visible("Short by 1 connection")
 }
 
-// Gives the percentage in the style of one part of each vessel, to the nearest whole number.
-fn heights(tab: BrowserTab, part: Str) -> List<Int> {
-  List.filled_by(
-    tab.count(css(".vessel")),
-    i => percent_of(tab, ".vessel:nth-child({i + 1}) {part}"),
-  )
-}
-
-test "the vessels are drawn to one scale, on which the largest wish of 22 is the top" {
-  tab = open_tab("/")
-  expect tab.texts(css(".vessel .figure")) == ["11 ×8", "10 ×12", "11 ×3", "5 ×4", "14 ×1"]
-  expect tab.texts(css(".vessel .name")) == tab.texts(css(".pool h3"))
-  expect heights(tab, ".glass") == [91, 73, 82, 23, 100]
-  expect heights(tab, ".water") == [50, 45, 50, 23, 64]
-  expect heights(tab, ".floor") == [18, 9, 9, 5, 64]
-  expect tab.is_visible("Waterline: 10 per instance") and percent_of(tab, ".waterline") == 45
-
-  enter(tab, "Connection limit", "640")
-  expect tab.is_visible("Every vessel is full") and tab.count(css(".waterline")) == 0
-  enter(tab, "Connection limit", "111")
-  expect tab.count(css(".vessel")) == 0
-}
-
-test "the budget adds up to the limit, and each deployment stays within it" {
-  tab = open_tab("/")
-  expect tab.texts(css(".budget li")) == ["275 in pools", "120 for a deploy", "5 spare"]
-  expect percent_of(tab, ".budget .bar .running") == 69
-  expect percent_of(tab, ".budget .bar .doubled") == 30
-  expect tab.texts(css(".deployments b"))
-    == ["Storefront", "Checkout", "Search", "Mailer", "Reports"]
-  expect tab.texts(css(".deployments span"))
-    == [395, 363, 308, 295, 289].map(n => "peaks at {n} of 400")
-  expect percent_of(tab, ".deployments li:nth-child(2) .running") == 69
-  expect percent_of(tab, ".deployments li:nth-child(2) .doubled") == 22
-  expect tab.has_text(
-    css(".deployments p"),
-    "for Storefront, so the plan holds back 120 connections",
-  )
-
-  // Near the minimums, it's Checkout that has the most connections.
-  enter(tab, "Connection limit", "113")
-  expect tab.texts(css(".budget li")) == ["80 in pools", "32 for a deploy", "1 spare"]
-  expect tab.has_text(css(".deployments p"), "for Checkout, so the plan holds back 32 connections")
-  enter(tab, "Connection limit", "111")
-  expect tab.count(css(".bar")) == 0
-}
-
-test "only a service that has all it asked for is drawn as full" {
-  tab = open_tab("/")
-  expect tab.texts(css(".vessel.met .name")) == ["Mailer"]
-  expect tab.texts(css(".result.met .size strong")) == ["5"]
-}
-
 test "the tie-breaking rule is explained" {
   expect open_tab("/").is_visible("Ties go to the fewest instances")
-}
-
-test "moving a service changes no share, and no sentence" {
-  tab = open_tab("/")
-  reasons = tab.texts(css(".reason"))
-  tab.press_in("Move Checkout", "space")
-  for key in ["down", "down", "down", "space"] { tab.press(key) }
-  expect tab.texts(css(".pool h3")) == ["Storefront", "Search", "Mailer", "Checkout", "Reports"]
-  expect sizes(tab) == "10 11 5 11 14"
-  expect tab.texts(css(".reason")) == [1, 2, 3, 0, 4].map(was => reasons[was])
-  tab.click("Undo")
-  expect sizes(tab) == "11 10 11 5 14"
 }

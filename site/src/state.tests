@@ -68,19 +68,6 @@ test "a save or a link from before the rollout opens as it did, with nothing for
   expect sizes(tab) == "5 5" and todays(tab) == "blank blank" and tab.count(css(".toast")) == 0
 }
 
-test "clearing asks first, and keeps the limit" {
-  tab = open_tab("/")
-  enter(tab, "Connection limit", "640")
-  tab.click("Clear all")
-  tab.click("Cancel")
-  expect sizes(tab) == "20 16 18 5 22"
-  tab.click("Clear all")
-  tab.click("Remove all")
-  expect sizes(tab) == "" and tab.value("Connection limit") == "640"
-  tab.click("Load the sample")
-  expect sizes(tab) == "11 10 11 5 14"
-}
-
 test "the page still answers when nothing can be saved" {
   tab = open_tab("/")
   tab.set_storage_full(true)

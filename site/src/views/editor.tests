@@ -1,6 +1,6 @@
 import test_tabs { css, open_tab, wait }
 import ../helpers { services_of }
-import ../page_helpers { enter, open_plan, percent_of, sizes, todays }
+import ../page_helpers { enter, open_plan, sizes, todays }
 import ../plan { Plan }
 
 with test_tabs
@@ -89,15 +89,6 @@ test "every service can be removed, and another added" {
   expect tab.value("Name") == "Service 1"
   tab.click("Done")
   expect tab.texts(css(".budget li")) == ["20 in pools", "20 for a deploy", "360 spare"]
-}
-
-test "an outsized wish gains nothing, and doesn't flatten the picture" {
-  tab = open_tab("/")
-  tab.click("Adjust Search")
-  enter(tab, "Would like", "9999")
-  tab.click("Done")
-  expect sizes(tab) == "11 10 11 5 14"
-  expect tab.count(css(".endless")) == 1 and percent_of(tab, ".vessel:nth-child(5) .water") == 25
 }
 
 test "the sheet doesn't blame its service for what another tab did" {

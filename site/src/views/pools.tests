@@ -85,3 +85,28 @@ test "the sheet shows the room clear of its controls, after a scroll on the smal
   room = tab.bounding_box(css(".editor .room"))
   expect room.y + room.height <= tab.bounding_box(css(".editor .controls")).y
 }
+
+test "moving a service changes no share, and no sentence" {
+  tab = open_tab("/")
+  reasons = tab.texts(css(".reason"))
+  tab.press_in("Move Checkout", "space")
+  for key in ["down", "down", "down", "space"] { tab.press(key) }
+  expect tab.texts(css(".pool h3")) == ["Storefront", "Search", "Mailer", "Checkout", "Reports"]
+  expect sizes(tab) == "10 11 5 11 14"
+  expect tab.texts(css(".reason")) == [1, 2, 3, 0, 4].map(was => reasons[was])
+  tab.click("Undo")
+  expect sizes(tab) == "11 10 11 5 14"
+}
+
+test "clearing asks first, and keeps the limit" {
+  tab = open_tab("/")
+  enter(tab, "Connection limit", "640")
+  tab.click("Clear all")
+  tab.click("Cancel")
+  expect sizes(tab) == "20 16 18 5 22"
+  tab.click("Clear all")
+  tab.click("Remove all")
+  expect sizes(tab) == "" and tab.value("Connection limit") == "640"
+  tab.click("Load the sample")
+  expect sizes(tab) == "11 10 11 5 14"
+}

@@ -1,9 +1,47 @@
 import test_tabs { BrowserTab, css, open_tab, wait }
 import ../helpers { running }
-import ../page_helpers { open_plan }
+import ../page_helpers { enter, open_plan, percent_of, sizes }
 import ../plan { Plan }
 
 with test_tabs
+
+// Gives the percentage in the style of one part of each vessel, to the nearest whole number.
+fn heights(tab: BrowserTab, part: Str) -> List<Int> {
+  List.filled_by(
+    tab.count(css(".vessel")),
+    i => percent_of(tab, ".vessel:nth-child({i + 1}) {part}"),
+  )
+}
+
+test "the vessels are drawn to one scale, on which the largest wish of 22 is the top" {
+  tab = open_tab("/")
+  expect tab.texts(css(".vessel .figure")) == ["11 ×8", "10 ×12", "11 ×3", "5 ×4", "14 ×1"]
+  expect tab.texts(css(".vessel .name")) == tab.texts(css(".pool h3"))
+  expect heights(tab, ".glass") == [91, 73, 82, 23, 100]
+  expect heights(tab, ".water") == [50, 45, 50, 23, 64]
+  expect heights(tab, ".floor") == [18, 9, 9, 5, 64]
+  expect tab.is_visible("Waterline: 10 per instance") and percent_of(tab, ".waterline") == 45
+
+  enter(tab, "Connection limit", "640")
+  expect tab.is_visible("Every vessel is full") and tab.count(css(".waterline")) == 0
+  enter(tab, "Connection limit", "111")
+  expect tab.count(css(".vessel")) == 0
+}
+
+test "only a service that has all it asked for is drawn as full" {
+  tab = open_tab("/")
+  expect tab.texts(css(".vessel.met .name")) == ["Mailer"]
+  expect tab.texts(css(".result.met .size strong")) == ["5"]
+}
+
+test "an outsized wish gains nothing, and doesn't flatten the picture" {
+  tab = open_tab("/")
+  tab.click("Adjust Search")
+  enter(tab, "Would like", "9999")
+  tab.click("Done")
+  expect sizes(tab) == "11 10 11 5 14"
+  expect tab.count(css(".endless")) == 1 and percent_of(tab, ".vessel:nth-child(5) .water") == 25
+}
 
 // Gives the figures that are in sight, and checks that none is cut, and that the rest are counted.
 fn figures_in_sight(tab: BrowserTab) -> List<Text> {
