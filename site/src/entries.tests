@@ -75,13 +75,6 @@ test "a nudge goes on from a number that has only been typed" {
   expect tab.value("Connection limit") == "201"
 }
 
-test "it does so too on a phone that leaves the focus in the field" {
-  tab = open_tab("/")
-  tab.type("Connection limit", "200")
-  tab.fire_event("Increase Connection limit", "click")
-  expect tab.value("Connection limit") == "201"
-}
-
 // The click is fired, so that it leaves the focus where it is.
 test "in any field, a typed number isn't taken for an entered one, and a nudge goes on from it" {
   tab = open_tab("/")

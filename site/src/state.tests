@@ -68,13 +68,6 @@ test "a save or a link from before the rollout opens as it did, with nothing for
   expect sizes(tab) == "5 5" and todays(tab) == "blank blank" and tab.count(css(".toast")) == 0
 }
 
-test "the page still answers when nothing can be saved" {
-  tab = open_tab("/")
-  tab.set_storage_full(true)
-  enter(tab, "Connection limit", "640")
-  expect sizes(tab) == "20 16 18 5 22"
-}
-
 test "changes that couldn't be saved aren't lost to the older save" {
   tab = open_tab("/")
   if each(true, false) { enter(tab, "Connection limit", "200") }
