@@ -1,8 +1,8 @@
 #!/usr/bin/env node
 // Checks that the built page can be read in sunlight, by the size and contrast of each text as
 // Chromium styles it. This is a script because a page test can't ask for a font's size or a color.
-import { withChromium } from "./sunlight/chromium.mjs";
-import { act, measureTexts } from "./sunlight/in_page.mjs";
+import { withChromium } from "./helpers/chromium.mjs";
+import { act, measureTexts } from "./helpers/in_page.mjs";
 
 // This is WCAG's stricter ratio for small text. Here it's asked of large text too.
 const leastContrast = 7;

@@ -25,6 +25,16 @@ test "a damaged save gives way to the sample, and the page says so" {
   expect tab.is_visible("Your saved plan is damaged, so the page has started from the sample.")
 }
 
+test "a damaged save is put aside in storage when the next change replaces it" {
+  tab = open_blank_tab()
+  tab.store(:local, "plan", `{broken`)
+  tab.visit("/")
+  expect tab.value("Connection limit") == "400" and sizes(tab) == "11 10 11 5 14"
+  expect tab.is_visible("Your saved plan is damaged, so the page has started from the sample.")
+  tab.click("Increase Connection limit")
+  expect tab.stored(:local, "plan.unread") == some(`{broken`)
+}
+
 type Arrival = saved_before | saved_by_another_tab | linked | linked_again
 
 test "the page warns of damage just when it can't show the plan that it was given" {

@@ -1,6 +1,6 @@
 // Undo and Redo on the page. history.tests has the limit on how far back they go.
 import test_tabs { BrowserTab, css, open_tab, wait }
-import ./page_helpers { address_of, enter, link_at_640, sizes, todays }
+import ./page_helpers { address_of, enter, link_at_640, saved_plan, sizes, todays }
 import ./plan { Plan, sample }
 
 with test_tabs
@@ -20,6 +20,32 @@ test "a run of taps is one step to undo, and a pause starts another" {
   expect tab.is_disabled("Redo")
   tab.click("Undo")
   expect tab.value("Connection limit") == "403"
+}
+
+test "quick changes to one service are undone together, and apart from one to the limit" {
+  tab = open_tab("/")
+  tab.click("Increase Connection limit")
+  for label in ["Adjust Mailer", "Increase Instances", "Increase Would like", "Done"] {
+    tab.click(label)
+  }
+
+  expect sizes(tab) == "10 10 11 6 14"
+  tab.click("Undo")
+  expect saved_plan(tab) == Plan { ..sample(), limit: 401 }
+    and tab.value("Connection limit") == "401"
+  tab.click("Undo")
+  expect tab.value("Connection limit") == "400" and tab.is_disabled("Undo")
+}
+
+test "loading the sample sets the limit too, and is undone apart from the clearing before it" {
+  tab = open_tab("/")
+  enter(tab, "Connection limit", "640")
+  for label in ["Clear all", "Remove all", "Load the sample"] { tab.click(label) }
+  expect tab.value("Connection limit") == "400" and sizes(tab) == "11 10 11 5 14"
+  tab.click("Undo")
+  expect tab.value("Connection limit") == "640" and tab.count(css(".pool")) == 0
+  tab.click("Undo")
+  expect tab.value("Connection limit") == "640" and sizes(tab) == "20 16 18 5 22"
 }
 
 test "Undo brings a removed service back as it last was" {
@@ -97,6 +123,18 @@ test "it brings back each such plan, latest first, even after a link in another 
   expect first.is_disabled("Undo")
   second.click("Undo")
   expect first.value("Connection limit") == "500"
+}
+
+test "once Undo has brought such a plan back, another tab's change clears Undo and Redo" {
+  first = open_tab("/")
+  enter(first, "Connection limit", "200")
+  second = open_tab(link_at_640())
+  for label in ["Open it", "Undo"] { second.click(label) }
+  expect second.value("Connection limit") == "200"
+  expect second.is_disabled("Undo") and second.is_enabled("Redo")
+  first.click("Increase Connection limit")
+  expect second.value("Connection limit") == "201"
+  expect second.is_disabled("Undo") and second.is_disabled("Redo")
 }
 
 type Errand = set_limit | follow_link | undo | undo_and_redo

@@ -1,7 +1,7 @@
 import test_tabs { css, open_tab, wait }
 import ../helpers { services_of }
-import ../page_helpers { enter, open_plan, sizes, todays }
-import ../plan { Plan }
+import ../page_helpers { enter, open_plan, saved_plan, sizes, todays }
+import ../plan { Plan, sample }
 
 with test_tabs
 
@@ -74,6 +74,24 @@ test "a name can't be blank or another service's" {
   enter(tab, "Name", " MAILER ")
   tab.click("Done")
   expect tab.texts(css(".pool h3"))[3] == "MAILER" and sizes(tab) == "11 10 11 5 14"
+}
+
+test "a new service opens in the sheet, says whom it moves, and goes with one Undo" {
+  tab = open_tab("/")
+  tab.click("Add a service")
+  expect tab.value("Name") == "Service 6" and tab.texts(css(".editor .size strong")) == ["10"]
+  expect tab.texts(css(".effect p, .effect li")) == [
+    "This also moves 3 services:",
+    "Checkout from 11 to 10",
+    "Storefront from 10 to 9",
+    "Search from 11 to 10",
+  ]
+  expect tab.texts(css(".budget li")) == ["272 in pools", "108 for a deploy", "20 spare"]
+  expect tab.texts(css(".remark"))
+    == ["“Runs today” is missing for Service 6. Fill it in to get the steps."]
+  tab.click("Done")
+  tab.click("Undo")
+  expect saved_plan(tab) == sample() and sizes(tab) == "11 10 11 5 14" and tab.is_disabled("Undo")
 }
 
 test "every service can be removed, and another added" {

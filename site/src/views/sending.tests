@@ -1,6 +1,7 @@
 import test_tabs { open_tab, wait }
-import ../helpers { two_apis, web_and_api }
-import ../page_helpers { enter, link_at_640, link_holding, sizes }
+import ../helpers { running, two_apis, web_and_api }
+import ../page_helpers { address_of, enter, link_at_640, link_holding, open_plan, sizes }
+import ../plan { Plan }
 
 with test_tabs
 
@@ -39,6 +40,20 @@ test "a link asks before it replaces someone's own plan" {
   expect other.value("Connection limit") == "640"
   other.click("Undo")
   expect other.value("Connection limit") == "200"
+}
+
+test "a link to the very plan that's saved asks nothing, and Escape turns down one that differs" {
+  own = Plan { limit: 30, services: running([("Cron", 1, 10, 10)]) }
+  tab = open_plan(own)
+  tab.reload()
+  tab.visit(address_of(own))
+  expect not tab.is_visible("Open the linked plan?") and tab.is_disabled("Undo")
+
+  tab.visit(address_of(Plan { ..own, limit: 31 }))
+  expect tab.is_visible("Open the linked plan?")
+  tab.press("escape")
+  expect not tab.is_visible("Open the linked plan?")
+  expect tab.value("Connection limit") == "30" and tab.is_disabled("Undo")
 }
 
 test "the link's question says for how long that lasts" {

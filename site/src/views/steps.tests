@@ -100,6 +100,14 @@ test "restarting a lone instance is called an outage, and redeploying it isn't" 
   expect not tab.screen().contains("outage") and not summary_of(tab).contains("outage")
 }
 
+test "names that tie are compared letter by letter, so Api 10 goes before Api 2" {
+  tab = open_plan(Plan { limit: 30, services: running([("Api 2", 1, 5, 0), ("Api 10", 1, 5, 0)]) })
+  expect steps_on(tab) == [
+    "Redeploy Api 10 from 0 to 5, peaking at 5 and leaving 5 in pools.",
+    "Redeploy Api 2 from 0 to 5, peaking at 10 and leaving 10 in pools.",
+  ]
+}
+
 test "the figures hold at the far end of the range, and exactly at the limit" {
   plan = each(
     Plan { limit: 999_999, services: running([("A", 9_999, 30, 9_999), ("B", 9_999, 30, 0)]) },

@@ -85,7 +85,7 @@ async function openPhone({ send, receive }, url, { width, scheme }) {
 export async function withChromium(folder, work) {
   const server = await serve(folder);
   const url = `http://127.0.0.1:${server.address().port}/`;
-  const profile = await mkdtemp(join(tmpdir(), "sunlight-"));
+  const profile = await mkdtemp(join(tmpdir(), "waterline-"));
   const flags = [
     "--headless",
     "--remote-debugging-pipe",
