@@ -1,3 +1,4 @@
+import browser
 import icons { Icon }
 import notices
 import widgets/dialog
@@ -6,6 +7,7 @@ import ./double_press
 import ./state
 import ./views/budget { Budget, Deployments }
 import ./views/editor { Editor }
+import ./views/entry
 import ./views/limit { LimitControl }
 import ./views/pools { Pools }
 import ./views/rules { Rules }
@@ -33,11 +35,7 @@ view Page() {
       </div>
       <p>"Fair database pool sizes, with room to redeploy."</p>
     </header>
-    <main
-      on.mousedown={if limit.hold_entry() { event.prevent_default() }}
-      on.mouseup={limit.release_entry()}
-      on.pointercancel={limit.finish_entry()}
-    >
+    <main on.mount={entry.watch_presses(element)}>
       <div class="overview">
         <LimitControl/>
         if state.outcome is :short(missing) { <Shortfall missing={missing}/> }

@@ -8,6 +8,7 @@ import ../service { Service, max_count, max_name_length }
 import ../share { Share }
 import ../state
 import ../wording { Moved }
+import ./entry { EntryField }
 import ./pools { Result }
 import ./stepper { Stepper }
 
@@ -106,17 +107,8 @@ view Effect(others: [Moved]) {
 view NameField(service: Service) {
   var shown = "{service.name}"
 
-  // As in a Stepper, a change from another tab replaces what's been typed.
-  task follow_the_name {
-    restart on service.name
-
-    @shown = "{service.name}"
-  }
-
-  // As there too, `on.change` isn't enough to call this.
   fn rename(text: Str) {
     state.catch_up()
-    @shown = "{service.name}"
     name = made_plain(text) else {
       toasts.show("A name needs 1 to {max_name_length} characters.", kind: :error)
       return
@@ -130,15 +122,13 @@ view NameField(service: Service) {
     }
   }
 
-  <input
+  <EntryField
     class="name"
     aria-label="Name"
-    autocomplete="off"
     maxlength={max_name_length}
-    value={edit @shown}
-    on.change={rename(value)}
-    on.keydown={if event.key == "Enter" { rename(@shown) }}
-    on.blur={if @shown != service.name { rename(@shown) }}
+    saved={service.name}
+    shown={edit @shown}
+    on.enter={rename(value)}
   />
 }
 

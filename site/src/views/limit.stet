@@ -1,42 +1,15 @@
-import browser
 import ../service { max_limit }
 import ../share { at_minimum, at_wanted, peak }
 import ../state
 import ./stepper { Stepper }
 
-// A typed limit counts once its field loses the focus. That moves the results, which would take a
-// button out from under the press that did it. So such a press holds the entry until it's released.
-type Entry = settled | typed | held
-
-var entry = Entry.settled
-
-// Returns true if a press on the results has to leave the focus where it is.
-pub fn hold_entry() -> Bool {
-  if @entry == :typed { @entry = :held }
-  @entry == :held
-}
-
-pub fn release_entry() {
-  if @entry == :held { finish_entry() }
-}
-
-// Scrolling to the results leaves the focus in the field, so a finger's scroll calls this.
-pub fn finish_entry() {
-  if @entry == :settled { return }
-  if document.active_element?.as<HTMLElement>() is some(field) { field.blur() }
-}
-
 pub view LimitControl() {
   live for_minimums = peak(at_minimum(state.current.services))
   live for_everything = peak(at_wanted(state.current.services))
 
-  <section class="limit" aria-label="The database" on.mousedown={event.stop_propagation()}>
-    <div
-      on.input={@entry = :typed}
-      on.change={@entry = :settled}
-      on.keydown.enter={@entry = :settled}
-      on.focusout={@entry = :settled}
-    >
+  <section class="limit" aria-label="The database">
+    // If a press enters the limit and opens a sheet, the focus comes back here as that closes.
+    <div tabindex="-1">
       <Stepper
         label="Connection limit"
         hint="For all services"

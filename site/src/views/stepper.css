@@ -3,12 +3,12 @@
 strong { font-size: 1.05rem; font-weight: 800 }
 .pending { color: var(--short); font-weight: 700 }
 
-button, input { flex: none; height: var(--thumb); padding: 0; border: 2px solid var(--ink) }
+button, .digits { flex: none; height: var(--thumb); padding: 0; border: 2px solid var(--ink) }
 button { width: var(--thumb); background: var(--ink); color: #fff }
 button:active { background: var(--water) }
 button :global(svg) { width: 1.5rem; height: 1.5rem; stroke-width: 3 }
 
-input {
+.digits {
   width: 4.75rem;
   color: var(--ink);
   font-size: 1.55rem;
@@ -16,4 +16,4 @@ input {
   text-align: center;
 }
 
-input.long { font-size: 1.05rem }
+.digits.long { font-size: 1.05rem }

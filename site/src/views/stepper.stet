@@ -1,8 +1,8 @@
 import icons { Icon }
 import widgets/toasts
+import ./entry { EntryField }
 
-// A whole number to nudge with a thumb, or to type. What's typed counts once the field is left, so
-// that the "4" on the way to "400" changes nothing. Emptying the field clears an optional number.
+// A whole number to nudge with a thumb, or to type. Emptying the field clears an optional number.
 pub view Stepper(
   label: Str,
   hint: Str,
@@ -21,14 +21,6 @@ pub view Stepper(
   // A blank counts as just below the least.
   live nudged_from = @in_field else (least - 1)
 
-  // If the number changes meanwhile, as it can from another tab, that replaces what's been typed.
-  // Otherwise the field would show one number, and the results would be for another.
-  task follow_the_number {
-    restart on number
-
-    @shown = written(number)
-  }
-
   fn clears(text: Str) -> Bool { is_optional and text.is_blank() }
 
   fn set(chosen: Int) {
@@ -36,8 +28,6 @@ pub view Stepper(
     on.change(chosen)
   }
 
-  // `on.change` isn't enough to call this. A browser leaves it out if the text is back to what it
-  // was when the typing began, though the number may have changed since.
   fn enter(text: Str) {
     if number_in(text, least, most) is some(typed) {
       set(typed)
@@ -45,7 +35,6 @@ pub view Stepper(
       @shown = ""
       on.clear()
     } else {
-      @shown = written(number)
       kept = if number is some(entered) { "at {entered}" } else { "blank" }
       toasts.show(
         "“{label}” stays {kept}. Use a whole number from {least} to {most}.",
@@ -70,15 +59,14 @@ pub view Stepper(
     >
       <Icon name={icons.minus}/>
     </button>
-    <input
+    <EntryField
+      class="digits"
+      class.long={written(number).size > 4}
       aria-label={label}
       inputmode="numeric"
-      autocomplete="off"
-      class.long={written(number).size > 4}
-      value={edit @shown}
-      on.change={enter(value)}
-      on.keydown={if event.key == "Enter" { enter(@shown) }}
-      on.blur={if @shown != written(number) { enter(@shown) }}
+      saved={written(number)}
+      shown={edit @shown}
+      on.enter={enter(value)}
     />
     <button
       aria-label="Increase {label}"

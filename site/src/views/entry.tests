@@ -1,9 +1,11 @@
 // When what's typed in a field counts.
 import test_tabs { BrowserTab, css, open_tab, wait }
-import ./audit { audit_screen }
-import ./page_helpers { Field, as_saved, enter, move_to_chromium, saved_plan, sizes, summary_of }
-import ./plan { Plan, sample }
-import ./touch_helpers { open_phone, slide_to_the_end, swipe }
+import ../audit { audit_screen }
+import ../page_helpers {
+  Field, as_saved, enter, move_to_chromium, saved_plan, sizes, slider, summary_of,
+}
+import ../plan { Plan, sample }
+import ../touch_helpers { open_phone, slide_to_the_end, swipe }
 
 with test_tabs
 
@@ -164,6 +166,16 @@ test "a press lands, though it enters a limit that moves the results" {
   expect not tab.is_focused("Connection limit")
 }
 
+test "if that press opens a sheet, a keyboard goes on from the limit once it has closed" {
+  tab = open_tab("/")
+  move_to_chromium(tab)
+  tab.type("Connection limit", "401")
+  for label in ["Adjust Search", "Done"] { tab.click(label) }
+  wait(1s)
+  tab.press("tab")
+  expect tab.is_focused("Decrease Connection limit")
+}
+
 test "a notice can be dismissed though the press itself brings up another" {
   tab = open_tab("/")
   tab.click("Copy summary")
@@ -173,4 +185,12 @@ test "a notice can be dismissed though the press itself brings up another" {
   tab.click("Dismiss")
   wait(1s)
   expect not tab.is_visible("Copied the summary.")
+}
+
+test "a press on the slider moves it at once, though a limit has only been typed" {
+  tab = open_tab("/")
+  tab.type("Connection limit", "500")
+  tab.point_at(slider, tab.bounding_box(slider).width - 1.0, 22.0)
+  tab.pointer_down()
+  expect tab.value("Connection limit") == "768"
 }
