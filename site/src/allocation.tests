@@ -24,19 +24,19 @@ fn is_truthful(allocation: Allocation, share: Share) -> Bool {
   }
 }
 
-test "the reason given for each share is true" (sketches: List<Sketch>, room: u8) {
-  limit = Int(room) + 1
+test "the reason given for each share is true" (sketches: List<Sketch>, above_one: u8) {
+  limit = Int(above_one) + 1
   :shared(shares) = allocate(sketched(sketches), limit) else return
   allocation = Allocation(shares, limit)
   for share in shares { expect is_truthful(allocation, share) }
 }
 
-test "a share rises at just the limit that's promised" (sketches: List<Sketch>, room: u8) {
+test "a share rises at just the limit that's promised" (sketches: List<Sketch>, above_one: u8) {
   services = sketched(sketches)
-  :shared(shares) = allocate(services, Int(room) + 1) else return
+  :shared(shares) = allocate(services, Int(above_one) + 1) else return
   for index, share in shares {
     if not share.is_hungry() { continue }
-    promised = limit_for_one_more(services, share) else panic("a small plan has room to grow")
+    promised = limit_for_one_more(services, share) else panic("a small plan can always grow")
     expect size_at(services, promised - 1, index) == some(Int(share.per_instance))
     expect size_at(services, promised, index) == some(share.per_instance + 1)
   }

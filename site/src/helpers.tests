@@ -42,14 +42,14 @@ pub table amount_of(amount: Amount) -> Int {
 }
 
 pub data Row { instances: Amount, minimum: Amount, appetite: Amount, copies: Few }
-pub type Room = past_the_minimums(Amount) | toward_full(Percent) | all_there_is
+pub type LimitChoice = past_the_minimums(Amount) | toward_full(Percent) | all_there_is
 type Rows = List<Row> where 1 <= it.size <= 5
 
 // A plan with numbers of every size.
-pub data Outline { rows: Rows, room: Room }
+pub data Outline { rows: Rows, limit: LimitChoice }
 
-// Most large plans would only be a shortfall, so this leaves out each service that no limit has
-// room for, and counts the limit up from what the minimums need.
+// Most large plans would only be a shortfall, so this leaves out each service that fits no limit,
+// and counts the limit up from what the minimums need.
 pub fn Outline.plan(self) -> Plan {
   var rows = List<(Int, Int, Int)>()
   for row in @rows {
@@ -64,7 +64,7 @@ pub fn Outline.plan(self) -> Plan {
   services = services_of(rows)
   least = least_limit(services)
   full = min(by_hand.peak(services, rows.map(row => row.2)), max_limit)
-  limit = match @room {
+  limit = match @limit {
     :past_the_minimums(amount) => least + amount_of(amount) - 1
     :toward_full(percent) => least + (full - least) * percent / 100
     :all_there_is => max_limit

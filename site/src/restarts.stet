@@ -1,9 +1,10 @@
 // Chooses which cuts have to be restarts, without trying every choice.
 //
-// This is Moore and Hodgson's rule for the fewest late jobs, run backward in time. A redeploy needs
-// room for its new total, and for all that it and the later redeploys have yet to free. So it
-// starts with the last cut, and works toward the first. Whenever one doesn't fit, a single restart
-// is enough, and restarting the cut that frees the most leaves the most room for the earlier ones.
+// This is Moore and Hodgson's rule for the fewest late jobs, run backward in time. The *slack* is
+// the connections that are unused once every cut is made. It has to cover a redeploy's new total,
+// and all that it and the later redeploys have yet to free. So this starts with the last cut, and
+// works toward the first. Whenever one doesn't fit, a single restart is enough, and restarting the
+// cut that frees the most leaves the most for the earlier ones.
 import ./change { Change, max_pool, restart_order }
 import ./service { max_services }
 
@@ -19,17 +20,17 @@ pub spec fn freed_from(cuts: [Change], total: Int) -> Int {
 }
 
 // These can all be redeployed, smallest first, if every other cut is restarted.
-pub spec fn all_fit(cuts: [Change], room: Int) -> Bool {
-  every cut in cuts { freed_from(cuts, cut.new_total()) + cut.new_total() <= room }
+pub spec fn all_fit(cuts: [Change], slack: Int) -> Bool {
+  every cut in cuts { freed_from(cuts, cut.new_total()) + cut.new_total() <= slack }
 }
 
 // `chosen` is some way to pick the redeploys from among `cuts`.
-pub spec fn is_an_option(chosen: [Change], cuts: [Change], room: Int) -> Bool {
-  chosen.all_distinct(cut => cut) and chosen.all(cut => cuts.has(cut)) and all_fit(chosen, room)
+pub spec fn is_an_option(chosen: [Change], cuts: [Change], slack: Int) -> Bool {
+  chosen.all_distinct(cut => cut) and chosen.all(cut => cuts.has(cut)) and all_fit(chosen, slack)
 }
 
-// `cuts` are in the order of their new totals, and `room` is what's free once they're all made.
-pub fn choose_restarts(cuts: [Change], room: Int) -> Choice {
+// `cuts` are in the order of their new totals.
+pub fn choose_restarts(cuts: [Change], slack: Int) -> Choice {
   proved require cuts.size <= max_services and every cut in cuts { cut.freed() > 0 }
   proved require every j in 0..cuts.size {
     every i in 0..j { cuts[i].new_total() <= cuts[j].new_total() }
@@ -37,9 +38,9 @@ pub fn choose_restarts(cuts: [Change], room: Int) -> Choice {
 
   claim never panics
   claim is_permutation(result.restarted + result.redeployed, cuts)
-  claim all_fit(result.redeployed, room)
+  claim all_fit(result.redeployed, slack)
   claim every other: [Change] {
-    if is_an_option(other, cuts, room) { other.size <= result.redeployed.size }
+    if is_an_option(other, cuts, slack) { other.size <= result.redeployed.size }
   }
 
   // `redeployed` is kept in order, so that its last is the next to be restarted.
@@ -47,10 +48,10 @@ pub fn choose_restarts(cuts: [Change], room: Int) -> Choice {
   for at, cut in reverse cuts {
     invariant is_permutation(restarted + redeployed, cuts[at..])
     invariant yet_to_free == freed_by(redeployed) and frees_more_and_more(redeployed)
-    invariant redeployed.is_empty() or at == 0 or yet_to_free + cuts[at - 1].new_total() <= room
+    invariant redeployed.is_empty() or at == 0 or yet_to_free + cuts[at - 1].new_total() <= slack
     invariant 0 <= yet_to_free <= (cuts.size - at) * max_pool
-    invariant all_fit(redeployed, room)
-    invariant is_unbeaten(redeployed, cuts[at..], room)
+    invariant all_fit(redeployed, slack)
+    invariant is_unbeaten(redeployed, cuts[at..], slack)
 
     spec before = redeployed
     place = redeployed.partition_point(other => restart_order(cut) < restart_order(other))
@@ -61,16 +62,16 @@ pub fn choose_restarts(cuts: [Change], room: Int) -> Choice {
     prove before == before[..place] + before[place..]
     prove yet_to_free == freed_by(redeployed)
 
-    if yet_to_free + cut.new_total() > room {
+    if yet_to_free + cut.new_total() > slack {
       largest = redeployed.remove(redeployed.size - 1)
       yet_to_free -= largest.freed()
       restarted.push(largest)
     }
 
-    prove redeployed == after_a_turn(before, place, cut, room)
-    proof a_turn_keeps_order(before, place, cut, room)
-    proof a_turn_keeps_the_fit(before, place, cut, room)
-    proof a_turn_stays_unbeaten(before, place, cuts[at..], room)
+    prove redeployed == after_a_turn(before, place, cut, slack)
+    proof a_turn_keeps_order(before, place, cut, slack)
+    proof a_turn_keeps_the_fit(before, place, cut, slack)
+    proof a_turn_stays_unbeaten(before, place, cuts[at..], slack)
   }
 
   Choice { restarted, redeployed }

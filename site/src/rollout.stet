@@ -63,7 +63,7 @@ pub fn roll_out(services: [Service], limit: Limit) -> Rollout {
   prove pools_today == open_today(services)
   :shared(shares) = allocate(services, limit) else return :short(pools_today)
   changes = changes_to(shares)
-  proof shares_leave_room(services, shares, limit)
+  proof shares_leave_slack(services, shares, limit)
   prove if has_distinct_names(services) { changes.all_distinct(change => change.name_key) } by {
     names_stay_distinct(shares)
   }
@@ -110,10 +110,10 @@ fn changes_to(shares: [Share]) -> List<Change> {
   needed.sorted_by(redeploy_order)
 }
 
-// A rise always fits once the cuts are made, since the shares leave room for any one deployment.
+// A rise always fits once the cuts are made, since the shares leave enough for any one deployment.
 fn steps_for(changes: [Change], pools_today: Int, limit: Limit) -> List<Step> {
   proved require changes.size <= max_services and is_smallest_first(changes)
-  proved require ends_with_room(changes, pools_today, limit)
+  proved require ends_with_slack(changes, pools_today, limit)
     and 0 <= pools_today <= max_services * max_pool
   claim never panics
   claim is_permutation(result.map(step => step.change), changes)
@@ -124,8 +124,8 @@ fn steps_for(changes: [Change], pools_today: Int, limit: Limit) -> List<Step> {
 
   cuts = changes.filter(change => change.is_cut())
   rises = changes.filter(change => not change.is_cut())
-  room = limit - pools_today + cuts.sum(cut => cut.freed())
-  choice = choose_restarts(cuts, room)
+  slack = limit - pools_today + cuts.sum(cut => cut.freed())
+  choice = choose_restarts(cuts, slack)
   spec chosen = choice
   restarts = choice.restarted.sorted_by(restart_order)
   other_cuts = choice.redeployed.sorted_by(redeploy_order)
@@ -133,7 +133,7 @@ fn steps_for(changes: [Change], pools_today: Int, limit: Limit) -> List<Step> {
   prove is_permutation(restarts + other_cuts, cuts)
   proof permutation_partition(changes, change => change.is_cut(), change => not change.is_cut())
   prove restarts.size + other_cuts.size + rises.size == changes.size
-  proof fit_ignores_order(chosen.redeployed, other_cuts, room)
+  proof fit_ignores_order(chosen.redeployed, other_cuts, slack)
   spec first = restarts
   spec second = other_cuts
 

@@ -71,10 +71,10 @@ test "a lone cut is a restart until there's room to redeploy it" {
   expect in_brief(services, 21) == ["redeploy Cron 21 10"]
 }
 
-// Small numbers and little room make ties and restarts common.
+// Small numbers and few spare connections make ties and restarts common.
 type Few = Int where 1 <= it <= 3
 type Excess = Int where -1 <= it <= 4
-type Room = Int where 0 <= it <= 12
+type Spare = Int where 0 <= it <= 12
 
 data Pool { initial: Few, instances: Few, share: Few, excess: Excess }
 type Pools = List<Pool> where it.size <= 7
@@ -87,9 +87,9 @@ fn services_for(pools: [Pool]) -> List<Service> {
   })
 }
 
-test "the steps are those that trying every order finds" (pools: Pools, room: Room) {
+test "the steps are those that trying every order finds" (pools: Pools, spare: Spare) {
   services = services_for(pools)
-  limit = max(least_limit(services) + room, 1)
+  limit = max(least_limit(services) + spare, 1)
   expected = every_order.rollout(services, by_hand.minimums(services), limit)
   expect moves(services, limit) == expected and moves(services.reversed(), limit) == expected
 }
@@ -110,9 +110,9 @@ test "so are they on plans with numbers of every size" (outline: Outline, todays
   expect moves(known, limit) == every_order.rollout(known, shares, limit)
 }
 
-test "taking the first step leaves the rest as they were" (pools: List<Pool>, room: Room) {
+test "taking the first step leaves the rest as they were" (pools: List<Pool>, spare: Spare) {
   var services = services_for(pools)
-  limit = max(least_limit(services) + room, 1)
+  limit = max(least_limit(services) + spare, 1)
   at_first = moves(services, limit)
   for at, move in at_first {
     for edit service in services {
@@ -123,7 +123,7 @@ test "taking the first step leaves the rest as they were" (pools: List<Pool>, ro
   }
 }
 
-// Each cut frees 1 and needs 1, so there's room for the first redeploy after 501 restarts.
+// Each cut frees 1 and needs 1, so the first redeploy fits after 501 restarts.
 test "a thousand cuts are planned without trying every order" {
   services = services_of(List.filled(1_000, (1, 1, 1))).map(it => Service { ..it, today: 2 })
   expect moves(services, 1_500).count(move => move.peak is none) == 501

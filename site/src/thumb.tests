@@ -150,7 +150,7 @@ test "on any screen, that notice suits a thumb, and is clear of every control fo
   expect awkward_controls(tab, "#notices") == []
   expect misplaced_notices(tab, part, width, height) == []
 
-  // On an upright phone there's room for a toast as well.
+  // On an upright phone there's space for a toast as well.
   if width > height { return }
   enter(tab, label, "lots")
   wait(1s)

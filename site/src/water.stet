@@ -101,7 +101,7 @@ pub proof fn nobody_can_rise(services: [Service], height: Height, limit: Limit, 
   prove in_use(next) <= now.sum(share => total_if_raised(share, asking))
 }
 
-// A share has grown just when the limit has room for its next tick.
+// A share has grown just when its next tick fits the limit.
 pub proof fn grows_when_its_tick_fits(services: [Service], share: Share, limit: Limit) {
   require services.size <= max_services and fits(services, 0, limit)
   require services.has(share.service)

@@ -51,10 +51,10 @@ fn expect_the_models_words(services: [Service], limit: Limit) {
 
 test "every name and figure in a sentence is exact, on crowded plans" (
   sketches: List<Sketch>,
-  room: u8,
+  spare: u8,
 ) {
   services = sketched(sketches)
-  expect_the_models_words(services, max(least_limit(services) + room, 1))
+  expect_the_models_words(services, max(least_limit(services) + spare, 1))
 }
 
 test "every name and figure in a sentence is exact, on plans of every size" (outline: Outline) {

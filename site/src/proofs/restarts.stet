@@ -12,9 +12,9 @@ spec fn beats(kept: [Change], other: [Change]) -> Bool {
   other.size <= kept.size and freed_by(kept[..other.size]) <= freed_by(other)
 }
 
-spec fn is_unbeaten(kept: [Change], cuts: [Change], room: Int) -> Bool {
+spec fn is_unbeaten(kept: [Change], cuts: [Change], slack: Int) -> Bool {
   every other: [Change] {
-    if is_an_option(other, cuts, room) { beats(kept, other) }
+    if is_an_option(other, cuts, slack) { beats(kept, other) }
   }
 }
 
@@ -30,14 +30,14 @@ spec fn inserted(kept: [Change], place: Int, cut: Change) -> [Change] {
   kept[..place] + [cut] + kept[place..]
 }
 
-spec fn after_a_turn(kept: [Change], place: Int, cut: Change, room: Int) -> [Change] {
+spec fn after_a_turn(kept: [Change], place: Int, cut: Change, slack: Int) -> [Change] {
   longer = inserted(kept, place, cut)
-  if freed_by(kept) + cut.freed() + cut.new_total() > room { longer[..kept.size] } else { longer }
+  if freed_by(kept) + cut.freed() + cut.new_total() > slack { longer[..kept.size] } else { longer }
 }
 
-proof fn a_turn_keeps_order(kept: [Change], place: Int, cut: Change, room: Int) {
+proof fn a_turn_keeps_order(kept: [Change], place: Int, cut: Change, slack: Int) {
   require belongs_at(kept, place, cut)
-  claim frees_more_and_more(after_a_turn(kept, place, cut, room))
+  claim frees_more_and_more(after_a_turn(kept, place, cut, slack))
 }
 
 // The first few free no more than they did, and one more adds no more than the new cut frees.
@@ -59,19 +59,19 @@ proof fn inserting_lowers_sums(kept: [Change], place: Int, cut: Change, count: I
   }
 }
 
-proof fn a_turn_keeps_the_fit(kept: [Change], place: Int, cut: Change, room: Int) {
-  require belongs_at(kept, place, cut) and all_fit(kept, room)
-  require kept.is_empty() or freed_by(kept) + cut.new_total() <= room
+proof fn a_turn_keeps_the_fit(kept: [Change], place: Int, cut: Change, slack: Int) {
+  require belongs_at(kept, place, cut) and all_fit(kept, slack)
+  require kept.is_empty() or freed_by(kept) + cut.new_total() <= slack
 
-  spec next = after_a_turn(kept, place, cut, room)
-  claim next.is_empty() or freed_by(next) + cut.new_total() <= room
-  claim all_fit(next, room)
+  spec next = after_a_turn(kept, place, cut, slack)
+  claim next.is_empty() or freed_by(next) + cut.new_total() <= slack
+  claim all_fit(next, slack)
 
   inserting_lowers_sums(kept, place, cut, kept.size)
-  a_turn_keeps_order(kept, place, cut, room)
-  prove next.is_empty() or freed_by(next) + cut.new_total() <= room
+  a_turn_keeps_order(kept, place, cut, slack)
+  prove next.is_empty() or freed_by(next) + cut.new_total() <= slack
   prove every other in next {
-    freed_from(next, other.new_total()) + other.new_total() <= room
+    freed_from(next, other.new_total()) + other.new_total() <= slack
   } by {
     total = other.new_total()
     if total <= cut.new_total() {
@@ -86,33 +86,33 @@ proof fn a_turn_keeps_the_fit(kept: [Change], place: Int, cut: Change, room: Int
   }
 }
 
-proof fn a_turn_stays_unbeaten(kept: [Change], place: Int, cuts: [Change], room: Int) {
-  require cuts.size > 0 and belongs_at(kept, place, cuts[0]) and is_unbeaten(kept, cuts[1..], room)
+proof fn a_turn_stays_unbeaten(kept: [Change], place: Int, cuts: [Change], slack: Int) {
+  require cuts.size > 0 and belongs_at(kept, place, cuts[0]) and is_unbeaten(kept, cuts[1..], slack)
   require every cut in cuts { cut.freed() > 0 and cut.new_total() >= cuts[0].new_total() }
 
-  spec next = after_a_turn(kept, place, cuts[0], room)
-  claim is_unbeaten(next, cuts, room)
+  spec next = after_a_turn(kept, place, cuts[0], slack)
+  claim is_unbeaten(next, cuts, slack)
 
   prove every other: [Change] {
-    if is_an_option(other, cuts, room) { beats(next, other) }
+    if is_an_option(other, cuts, slack) { beats(next, other) }
   } by {
-    if is_an_option(other, cuts, room) { a_turn_beats(kept, place, cuts, room, other) }
+    if is_an_option(other, cuts, slack) { a_turn_beats(kept, place, cuts, slack, other) }
   }
 }
 
 // Without the new cut, `other` was an option before this turn, and so was beaten then.
-proof fn a_turn_beats(kept: [Change], place: Int, cuts: [Change], room: Int, other: [Change]) {
-  require cuts.size > 0 and belongs_at(kept, place, cuts[0]) and is_unbeaten(kept, cuts[1..], room)
+proof fn a_turn_beats(kept: [Change], place: Int, cuts: [Change], slack: Int, other: [Change]) {
+  require cuts.size > 0 and belongs_at(kept, place, cuts[0]) and is_unbeaten(kept, cuts[1..], slack)
   require every cut in cuts { cut.freed() > 0 and cut.new_total() >= cuts[0].new_total() }
-  require is_an_option(other, cuts, room)
-  claim beats(after_a_turn(kept, place, cuts[0], room), other)
+  require is_an_option(other, cuts, slack)
+  claim beats(after_a_turn(kept, place, cuts[0], slack), other)
 
   newest = cuts[0]
   if other.find(newest) is some(at) {
     rest = other.without(at)
-    fewer_still_fit(other, at, room)
+    fewer_still_fit(other, at, slack)
     distinct_without(other, at, cut => cut)
-    prove is_an_option(rest, cuts[1..], room)
+    prove is_an_option(rest, cuts[1..], slack)
     prove beats(kept, rest)
     sum_without(other, at, cut => cut.freed())
     sum_same(
@@ -120,15 +120,15 @@ proof fn a_turn_beats(kept: [Change], place: Int, cuts: [Change], room: Int, oth
       cut => if cut.new_total() >= newest.new_total() { cut.freed() } else { 0 },
       cut => cut.freed(),
     )
-    prove freed_by(other) + newest.new_total() <= room
+    prove freed_by(other) + newest.new_total() <= slack
     inserting_lowers_sums(kept, place, newest, rest.size)
   } else {
-    prove is_an_option(other, cuts[1..], room)
+    prove is_an_option(other, cuts[1..], slack)
     inserting_lowers_sums(kept, place, newest, other.size)
   }
 }
 
-proof fn fewer_still_fit(cuts: [Change], at: Int, room: Int) {
-  require 0 <= at < cuts.size and all_fit(cuts, room) and every cut in cuts { cut.freed() > 0 }
-  claim all_fit(cuts.without(at), room)
+proof fn fewer_still_fit(cuts: [Change], at: Int, slack: Int) {
+  require 0 <= at < cuts.size and all_fit(cuts, slack) and every cut in cuts { cut.freed() > 0 }
+  claim all_fit(cuts.without(at), slack)
 }

@@ -13,8 +13,8 @@ spec fn is_in_redeploy_order(changes: [Change]) -> Bool {
   }
 }
 
-// Once all the changes are made, there's room to deploy any one of them again.
-spec fn ends_with_room(changes: [Change], at_first: Int, limit: Int) -> Bool {
+// Once all the changes are made, the slack is enough to deploy any one of them again.
+spec fn ends_with_slack(changes: [Change], at_first: Int, limit: Int) -> Bool {
   every change in changes { at_first - freed_by(changes) + change.new_total() <= limit }
 }
 
@@ -25,16 +25,16 @@ proof fn changes_add_up(shares: [Share]) {
   if shares.size > 0 { changes_add_up(shares[..shares.size - 1]) }
 }
 
-proof fn shares_leave_room(services: [Service], shares: List<Share>, limit: Limit) {
+proof fn shares_leave_slack(services: [Service], shares: List<Share>, limit: Limit) {
   require services.size <= max_services and allocate(services, limit) == :shared(shares)
-  claim ends_with_room(changes_needed(shares), open_today(services), limit)
+  claim ends_with_slack(changes_needed(shares), open_today(services), limit)
 
   changes_add_up(shares)
 }
 
-proof fn fit_ignores_order(cuts: [Change], reordered: [Change], room: Int) {
-  require is_permutation(cuts, reordered) and all_fit(cuts, room)
-  claim all_fit(reordered, room)
+proof fn fit_ignores_order(cuts: [Change], reordered: [Change], slack: Int) {
+  require is_permutation(cuts, reordered) and all_fit(cuts, slack)
+  claim all_fit(reordered, slack)
 }
 
 proof fn pools_lose_what_is_freed(steps: [Step], at_first: Int) {
@@ -43,10 +43,10 @@ proof fn pools_lose_what_is_freed(steps: [Step], at_first: Int) {
   if steps.size > 0 { pools_lose_what_is_freed(steps[..steps.size - 1], at_first) }
 }
 
-proof fn a_cut_fits(cuts: [Change], at: Int, room: Int) {
-  require is_smallest_first(cuts) and all_fit(cuts, room) and 0 <= at < cuts.size
+proof fn a_cut_fits(cuts: [Change], at: Int, slack: Int) {
+  require is_smallest_first(cuts) and all_fit(cuts, slack) and 0 <= at < cuts.size
   require every cut in cuts { cut.freed() > 0 }
-  claim freed_by(cuts) - freed_by(cuts[..at]) + cuts[at].new_total() <= room
+  claim freed_by(cuts) - freed_by(cuts[..at]) + cuts[at].new_total() <= slack
 
   total = cuts[at].new_total()
   prove cuts == cuts[..at] + cuts[at..]
@@ -63,7 +63,7 @@ proof fn a_redeploy_fits(
 ) {
   spec order = restarts + cuts + rises
 
-  require restarts.size <= at < order.size and ends_with_room(order, at_first, limit)
+  require restarts.size <= at < order.size and ends_with_slack(order, at_first, limit)
   require is_smallest_first(cuts) and all_fit(cuts, limit - at_first + freed_by(restarts + cuts))
   require cuts.all(cut => cut.freed() > 0) and rises.all(rise => rise.freed() <= 0)
 
@@ -90,7 +90,7 @@ proof fn this_order_is_safe(
 
   require steps.map(step => step.change) == order and is_permutation(restarts + other_cuts, cuts)
   require every at in 0..steps.size { (steps[at].kind is :restart) == (at < restarts.size) }
-  require ends_with_room(changes, at_first, limit)
+  require ends_with_slack(changes, at_first, limit)
   require is_smallest_first(other_cuts) and all_fit(other_cuts, limit - at_first + freed_by(cuts))
 
   claim is_permutation(order, changes)
@@ -98,7 +98,7 @@ proof fn this_order_is_safe(
 
   permutation_partition(changes, change => change.is_cut(), change => not change.is_cut())
   prove is_permutation(order, changes)
-  prove ends_with_room(order, at_first, limit)
+  prove ends_with_slack(order, at_first, limit)
   prove every cut in restarts + other_cuts { cut.is_cut() }
   prove other_cuts.all(cut => cut.freed() > 0) and rises.all(rise => rise.freed() <= 0)
   prove freed_by(restarts + other_cuts) == freed_by(cuts)
@@ -141,7 +141,7 @@ proof fn a_safe_order_starts_safely(steps: [Step], at_first: Int, limit: Int) {
 }
 
 // Of the redeployed cuts with at least this total, the first runs before any of them frees a thing.
-proof fn the_first_needs_room(steps: [Step], at_first: Int, limit: Int, total: Int) {
+proof fn the_first_needs_slack(steps: [Step], at_first: Int, limit: Int, total: Int) {
   require is_safe(steps, at_first, limit)
 
   spec lowest = at_first - freed_by(cuts_in(steps))
@@ -155,7 +155,7 @@ proof fn the_first_needs_room(steps: [Step], at_first: Int, limit: Int, total: I
 
   if steps.size > 0 {
     a_safe_order_starts_safely(steps, at_first, limit)
-    the_first_needs_room(steps[..steps.size - 1], at_first, limit, total)
+    the_first_needs_slack(steps[..steps.size - 1], at_first, limit, total)
     the_last_step_adds(steps)
   }
 }
@@ -187,9 +187,9 @@ proof fn a_safe_order_is_an_option(steps: [Step], changes: [Change], at_first: I
   require changes.all_distinct(change => change.name_key)
 
   spec cuts = changes.filter(change => change.is_cut())
-  spec room = limit - at_first + freed_by(cuts)
+  spec slack = limit - at_first + freed_by(cuts)
   spec chosen = redeployed_cuts(steps)
-  claim is_an_option(chosen, cuts, room)
+  claim is_an_option(chosen, cuts, slack)
   claim cuts.size - chosen.size <= restart_count(steps)
 
   permutation_filter(steps.map(step => step.change), changes, change => change.is_cut())
@@ -200,9 +200,9 @@ proof fn a_safe_order_is_an_option(steps: [Step], changes: [Change], at_first: I
   prove chosen.all_distinct(cut => cut)
   prove chosen.all(cut => cuts.has(cut))
   prove every cut in chosen {
-    freed_from(chosen, cut.new_total()) + cut.new_total() <= room
+    freed_from(chosen, cut.new_total()) + cut.new_total() <= slack
   } by {
-    the_first_needs_room(steps, at_first, limit, cut.new_total())
+    the_first_needs_slack(steps, at_first, limit, cut.new_total())
   }
 }
 

@@ -36,7 +36,7 @@ button.remove { border-color: var(--short); color: var(--short) }
   .controls { position: sticky; bottom: 0; background: #fff }
 }
 
-/* A short screen needs the room for the words. */
+/* A short screen needs the space for the words. */
 @media (max-height: 44rem) {
   .numbers { gap: 0.25rem; padding-top: 0.4rem }
   footer { padding-block: 0.5rem }

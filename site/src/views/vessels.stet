@@ -7,7 +7,7 @@ import ./editor
 
 // One outsized wish would flatten everyone's water, so the picture stops at this many times the
 // deepest share, and a taller vessel fades out at the top.
-const most_headroom = 4
+const most_depths = 4
 
 // The least width of a vessel, in pixels, depends on whether every name is short enough for a line.
 const short_name = 10
@@ -22,7 +22,7 @@ pub view Vessels(allocation: Allocation) {
   live count = allocation.shares.size
 
   // If they don't all fit, a whole number of them fills the width, so the edge cuts no figure.
-  live in_sight = min(max(room_in(@window_width) / least_width(allocation.shares), 1), @count)
+  live in_sight = min(max(picture_width(@window_width) / least_width(allocation.shares), 1), @count)
   live to_the_left = min(@scrolled_past, @count - @in_sight)
   live to_the_right = @count - @in_sight - @to_the_left
 
@@ -127,7 +127,7 @@ view Vessel(share: Share, top: Int) {
 }
 
 // The width that app.css gives the picture. Measuring it would move every page test to Chromium.
-fn room_in(window_width: Int) -> Int {
+fn picture_width(window_width: Int) -> Int {
   if window_width < 960 { min(window_width, 640) - 32 } else { min(window_width, 1_248) / 2 - 56 }
 }
 
@@ -138,7 +138,7 @@ fn least_width(shares: [Share]) -> Int {
 fn picture_top(shares: [Share]) -> Int {
   tallest = shares.map(share => share.service.wanted).max() else 1
   deepest = shares.map(share => share.per_instance).max() else 1
-  min(tallest, deepest * most_headroom)
+  min(tallest, deepest * most_depths)
 }
 
 fn percent(connections: Int, top: Int) -> F64 { F64(min(connections, top) * 100) / F64(top) }
