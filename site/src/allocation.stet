@@ -2,7 +2,7 @@
 // service could scale.
 import ./filling { allocate }
 import ./promises {
-  cannot_rise, fits_grown, has_no_complaint, is_next_in_line, is_next_step, is_true_of,
+  cannot_rise, fits_grown, has_no_complaint, is_next_in_line, is_next_turn, is_true_of,
   leaves_spare, raise_needs, total_if_raised,
 }
 import ./service { Limit, Service, max_count, max_limit, max_services }
@@ -44,7 +44,7 @@ fn next_turn(shares: [Share]) -> Turn? {
   require shares.size <= max_services
   claim never panics
   claim (result is none) == (every share in shares { share.per_instance >= share.service.wanted })
-  claim if result is some(turn) { is_next_step(shares, turn) }
+  claim if result is some(turn) { is_next_turn(shares, turn) }
   claim if result is some(turn) {
     every taker in turn.takers {
       raise_needs(shares, taker, peak(shares) + turn.running + turn.held_back)
@@ -105,9 +105,9 @@ pub proof fn every_reason_is_true(services: [Service], limit: Limit, shares: Lis
   claim allocation.spare >= 0 and leaves_spare(shares, limit, allocation.spare)
   claim every share in shares { is_true_of(allocation.cap(share), share, allocation) }
 
-  // A step costs just what it would add to the costliest deployment.
+  // A turn costs just what it would add to the costliest deployment.
   claim if allocation.next is some(turn) {
-    is_next_step(shares, turn)
+    is_next_turn(shares, turn)
       and turn.cost() == turn.running + turn.held_back
       and every taker in turn.takers {
         raise_needs(shares, taker, limit - allocation.spare + turn.cost())

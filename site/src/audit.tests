@@ -1,7 +1,7 @@
 // Reads back the screen and the summary, and holds them to the rules and to the model's answers.
 import test_tabs { BrowserTab, css }
 import ./by_hand
-import ./every_order { Move }
+import ./every_order { ModelStep }
 import ./helpers { least_limit }
 import ./plan { Plan }
 import ./service { Service }
@@ -144,32 +144,32 @@ fn rollout_lines(plan: Plan) -> List<Text> {
 
   var lines: List<Text> = ["Today's pools can open {total.with_noun("connection")} in all{over}."]
   shares = by_hand.pool_sizes(services, limit) else return lines
-  moves = every_order.rollout(services, shares, limit)
-  if moves.is_empty() {
+  steps = every_order.rollout(services, shares, limit)
+  if steps.is_empty() {
     lines.push("Nothing needs to change: every service already runs its share.")
   }
 
-  if not moves.is_empty() { lines.push(caution(moves)) }
-  for at, move in moves { lines.push("{at + 1}. {instruction(move)}") }
+  if not steps.is_empty() { lines.push(caution(steps)) }
+  for at, step in steps { lines.push("{at + 1}. {instruction(step)}") }
 
   lines
 }
 
 // The page can't know what's running, so no step may be given without this.
-fn caution(moves: [Move]) -> Text {
+fn caution(steps: [ModelStep]) -> Text {
   text = "These steps assume that the instances entered here are those running now. "
     + "First stop any that were taken out of the plan."
-  if moves.all(move => move.peak is not none) { return text }
+  if steps.all(step => step.peak is not none) { return text }
   "{text} A restart is an outage if only one is running."
 }
 
-fn instruction(move: Move) -> Text {
-  change = "{move.name} from {move.from} to {move.to}"
-  leaving = "leaving {move.after.with_commas()} in pools."
-  match move.peak {
-    some(peak) => "Redeploy {change}, peaking at {peak.with_commas()} and {leaving}"
-    none if move.instances > 1 => "Restart {change}, {leaving}"
-    none => "Restart {change}, {leaving} It has only one instance, so this is an outage."
+fn instruction(step: ModelStep) -> Text {
+  resize = "{step.name} from {step.from} to {step.to}"
+  leaving = "leaving {step.after.with_commas()} in pools."
+  match step.peak {
+    some(peak) => "Redeploy {resize}, peaking at {peak.with_commas()} and {leaving}"
+    none if step.instances > 1 => "Restart {resize}, {leaving}"
+    none => "Restart {resize}, {leaving} It has only one instance, so this is an outage."
   }
 }
 

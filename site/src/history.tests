@@ -1,6 +1,6 @@
 fn plan_at(limit: Int) -> Plan { Plan { limit, services: [] } }
 
-test "past a thousand steps the oldest is forgotten, unless it's kept" {
+test "past a thousand snapshots the oldest is forgotten, unless it's kept" {
   var history = History(), limits = List<Int>()
   for limit in 1..=1_004 { history.record(plan_at(limit), is_kept: limit == 2) }
   while history.undo(plan_at(1)) is some(plan) { limits.push(plan.limit) }

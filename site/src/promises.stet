@@ -73,7 +73,7 @@ pub spec fn raise_needs(shares: [Share], asking: Share, needed: Int) -> Bool {
 
 // `turn` names just those who are next in line. They stand at its waterline, and to run, they would
 // take one more connection for each of their instances.
-pub spec fn is_next_step(shares: [Share], turn: Turn) -> Bool {
+pub spec fn is_next_turn(shares: [Share], turn: Turn) -> Bool {
   turn.takers == shares.filter(share => is_next_in_line(shares, share))
     and not turn.takers.is_empty()
     and (every taker in turn.takers { taker.per_instance == turn.level })
@@ -102,7 +102,7 @@ pub spec fn is_true_of(cap: Cap, share: Share, allocation: Allocation) -> Bool {
   }
 }
 
-// `share` wants more, and `turn` is the next step, which costs more than is spare.
+// `share` wants more, and `turn` comes next, and costs more than is spare.
 pub spec fn stops(turn: Turn, share: Share, allocation: Allocation) -> Bool {
   share.per_instance < share.service.wanted
     and allocation.next == some(turn)

@@ -1,14 +1,14 @@
 import ./by_hand
-import ./every_order { Move }
+import ./every_order { ModelStep }
 import ./helpers { Amount, Outline, amount_of, least_limit, running, services_of }
 import ./plan { Plan, sample }
 
-fn moves(services: [Service], limit: Limit) -> List<Move> {
+fn planned_steps(services: [Service], limit: Limit) -> List<ModelStep> {
   :planned(_, steps) = roll_out(services, limit) else panic("there's no rollout")
   steps.map(step => {
     Change { service, from, to, .. } = step.change
     peak = if step.kind is :redeploy(most) { some(most) } else { none }
-    Move {
+    ModelStep {
       name: service.name,
       instances: service.instances,
       from,
@@ -20,9 +20,9 @@ fn moves(services: [Service], limit: Limit) -> List<Move> {
 }
 
 fn in_brief(services: [Service], limit: Limit) -> List<Text> {
-  moves(services, limit).map(move => match move.peak {
-    some(peak) => "redeploy {move.name} {peak} {move.after}"
-    none => "restart {move.name} {move.after}"
+  planned_steps(services, limit).map(step => match step.peak {
+    some(peak) => "redeploy {step.name} {peak} {step.after}"
+    none => "restart {step.name} {step.after}"
   })
 }
 
@@ -62,7 +62,7 @@ test "of two restarts that would do, it's the one that frees more, and then the 
 
 test "ties go from A to Z, and an accented letter goes with its plain one" {
   services = running(["Zebra", "Éclair", "feed", "Data"].map(name => (name, 1, 1, 0)))
-  expect moves(services, 5).map(move => move.name) == ["Data", "Éclair", "feed", "Zebra"]
+  expect planned_steps(services, 5).map(step => step.name) == ["Data", "Éclair", "feed", "Zebra"]
 }
 
 test "a lone cut is a restart until there's room to redeploy it" {
@@ -91,7 +91,8 @@ test "the steps are those that trying every order finds" (pools: Pools, spare: S
   services = services_for(pools)
   limit = max(least_limit(services) + spare, 1)
   expected = every_order.rollout(services, by_hand.minimums(services), limit)
-  expect moves(services, limit) == expected and moves(services.reversed(), limit) == expected
+  expect planned_steps(services, limit) == expected
+    and planned_steps(services.reversed(), limit) == expected
 }
 
 type Todays = List<Amount> where it.size <= 6
@@ -107,24 +108,24 @@ test "so are they on plans with numbers of every size" (outline: Outline, todays
     }
   })
 
-  expect moves(known, limit) == every_order.rollout(known, shares, limit)
+  expect planned_steps(known, limit) == every_order.rollout(known, shares, limit)
 }
 
 test "taking the first step leaves the rest as they were" (pools: List<Pool>, spare: Spare) {
   var services = services_for(pools)
   limit = max(least_limit(services) + spare, 1)
-  at_first = moves(services, limit)
-  for at, move in at_first {
+  at_first = planned_steps(services, limit)
+  for at, step in at_first {
     for edit service in services {
-      if service.name == move.name { service.today = move.to }
+      if service.name == step.name { service.today = step.to }
     }
 
-    expect moves(services, limit) == at_first[at + 1..]
+    expect planned_steps(services, limit) == at_first[at + 1..]
   }
 }
 
 // Each cut frees 1 and needs 1, so the first redeploy fits after 501 restarts.
 test "a thousand cuts are planned without trying every order" {
   services = services_of(List.filled(1_000, (1, 1, 1))).map(it => Service { ..it, today: 2 })
-  expect moves(services, 1_500).count(move => move.peak is none) == 501
+  expect planned_steps(services, 1_500).count(step => step.peak is none) == 501
 }

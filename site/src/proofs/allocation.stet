@@ -4,7 +4,7 @@ part of allocation
 // Whoever is next in line has no complaint about `share`, which leaves just one reason for its
 // size.
 proof fn cap_is_true(allocation: Allocation, turn: Turn, share: Share) {
-  require allocation.next == some(turn) and is_next_step(allocation.shares, turn)
+  require allocation.next == some(turn) and is_next_turn(allocation.shares, turn)
   require turn.running + turn.held_back > allocation.spare >= 0
   require allocation.shares.has(share)
     and share.service.minimum <= share.per_instance <= share.service.wanted
