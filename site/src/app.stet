@@ -21,14 +21,14 @@ view Page() {
     <header>
       <h1><Icon name={icons.waves}/>"Waterline"</h1>
       <div class="history">
-        <button class="large" disabled={not state.can_undo} on.click={state.undo_change()}>
+        <button class="large" disabled={not state.can_undo} on.click={state.undo()}>
           <Icon name={icons.undo_2}/>"Undo"
         </button>
         <button
           class="large"
           aria-label="Redo"
           disabled={not state.can_redo}
-          on.click={state.redo_change()}
+          on.click={state.redo()}
         >
           <Icon name={icons.redo_2}/>
         </button>

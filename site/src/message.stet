@@ -65,7 +65,7 @@ fn rollout_summary(plan: Plan) -> Text {
 }
 
 fn instruction(step: Step) -> Text {
-  sizes = wording.from_to(step.change.from, step.change.to)
-  text = "{wording.verb(step.kind)} {step.change.service.name} {sizes}, {wording.figures(step)}."
+  sizes = wording.from_to(step.resize.from, step.resize.to)
+  text = "{wording.verb(step.kind)} {step.resize.service.name} {sizes}, {wording.figures(step)}."
   if step.is_outage() { "{text} {wording.outage}" } else { text }
 }

@@ -2,8 +2,8 @@
 // is built. The claims in filling.stet, allocation.stet and rollout.stet say that the code keeps
 // each promise.
 import ./allocation { Allocation, Cap, Turn }
-import ./change { Change }
 import ./names { sort_key }
+import ./resize { Resize }
 import ./rollout { Step }
 import ./service { Service }
 import ./share { Share }
@@ -129,37 +129,37 @@ pub spec fn open_today(services: [Service]) -> Int {
   services.sum(service => service.instances * (service.today else 0))
 }
 
-// What a change adds to the pools, which is negative for a cut.
-pub spec fn growth(change: Change) -> Int {
-  change.service.instances * change.to - change.service.instances * change.from
+// What a resize adds to the pools, which is negative for a cut.
+pub spec fn growth(resize: Resize) -> Int {
+  resize.service.instances * resize.to - resize.service.instances * resize.from
 }
 
 // What's in the pools once these steps have been taken.
 pub spec fn in_pools(at_first: Int, taken: [Step]) -> Int {
-  at_first + taken.sum(step => growth(step.change))
+  at_first + taken.sum(step => growth(step.resize))
 }
 
 // Each service that doesn't run its share has to go from what it runs to that share.
-pub spec fn changes_needed(shares: [Share]) -> [Change] {
+pub spec fn resizes_needed(shares: [Share]) -> [Resize] {
   shares
-    .map(share => Change {
+    .map(share => Resize {
       service: share.service,
       from: share.service.today else 0,
       to: share.per_instance,
       name_key: sort_key(share.service.name),
     })
-    .filter(change => change.from != change.to)
+    .filter(resize => resize.from != resize.to)
 }
 
-// There's one step for each of those changes, and no other step.
+// There's one step for each of those resizes, and no other step.
 pub spec fn reaches(shares: [Share], steps: [Step]) -> Bool {
-  is_permutation(steps.map(step => step.change), changes_needed(shares))
+  is_permutation(steps.map(step => step.resize), resizes_needed(shares))
 }
 
 // No redeploy passes the limit, and every restart is a cut. This ignores the steps' own figures.
 pub spec fn is_safe(steps: [Step], at_first: Int, limit: Int) -> Bool {
   every at in 0..steps.size {
-    Change { service, from, to, .. } = steps[at].change
+    Resize { service, from, to, .. } = steps[at].resize
     if steps[at].kind is :restart {
       to < from
     } else {
@@ -171,10 +171,10 @@ pub spec fn is_safe(steps: [Step], at_first: Int, limit: Int) -> Bool {
 // Each step gives just what's in the pools after it, and each redeploy its true peak.
 pub spec fn has_true_figures(steps: [Step], at_first: Int) -> Bool {
   every at in 0..steps.size {
-    Step { change, kind, pools_after } = steps[at]
+    Step { resize, kind, pools_after } = steps[at]
     before = in_pools(at_first, steps[..at])
-    pools_after == before + growth(change)
-      and if kind is :redeploy(peak) { peak == before + change.service.instances * change.to }
+    pools_after == before + growth(resize)
+      and if kind is :redeploy(peak) { peak == before + resize.service.instances * resize.to }
   }
 }
 

@@ -1,10 +1,10 @@
 // Plans the steps that take the pools from today's sizes to their shares.
-import ./change { Change, max_pool, redeploy_order, restart_order }
 import ./filling { allocate }
 import ./names { as_read, has_distinct_names, sort_key }
 import ./promises {
-  changes_needed, growth, has_true_figures, in_pools, is_safe, open_today, reaches, restart_count,
+  resizes_needed, growth, has_true_figures, in_pools, is_safe, open_today, reaches, restart_count,
 }
+import ./resize { Resize, max_pool, redeploy_order, restart_order }
 import ./restarts { all_fit, choose_restarts, freed_by, freed_from, is_an_option }
 import ./service { Limit, Service, max_services }
 import ./share { Share }
@@ -13,9 +13,9 @@ part proofs/rollout
 
 pub type Kind = restart | redeploy(peak: Int)
 
-pub data Step { change: Change, kind: Kind, pools_after: Int }
+pub data Step { resize: Resize, kind: Kind, pools_after: Int }
 
-pub fn Step.is_outage(self) -> Bool { @kind == :restart and @change.service.instances == 1 }
+pub fn Step.is_outage(self) -> Bool { @kind == :restart and @resize.service.instances == 1 }
 
 // `pools_today` is what today's pools can open in all.
 pub type Rollout =
@@ -62,13 +62,13 @@ pub fn roll_out(services: [Service], limit: Limit) -> Rollout {
   pools_today = services.filter_map(service => service.instances * try service.today).sum()
   prove pools_today == open_today(services)
   :shared(shares) = allocate(services, limit) else return :short(pools_today)
-  changes = changes_to(shares)
+  resizes = resizes_to(shares)
   proof shares_leave_slack(services, shares, limit)
-  prove if has_distinct_names(services) { changes.all_distinct(change => change.name_key) } by {
+  prove if has_distinct_names(services) { resizes.all_distinct(resize => resize.name_key) } by {
     names_stay_distinct(shares)
   }
 
-  :planned(pools_today, steps_for(changes, pools_today, limit))
+  :planned(pools_today, steps_for(resizes, pools_today, limit))
 }
 
 pub proof fn order_changes_no_step(services: [Service], reordered: [Service], limit: Limit) {
@@ -88,42 +88,42 @@ pub proof fn order_changes_no_step(services: [Service], reordered: [Service], li
       and allocate(services, limit) is :shared(before)
       and allocate(reordered, limit) is :shared(after) {
     names_stay_distinct(before)
-    changes_ignore_order(before, after)
-    sorting_ignores_order(changes_to(before), changes_to(after))
+    resizes_ignore_order(before, after)
+    sorting_ignores_order(resizes_to(before), resizes_to(after))
   }
 }
 
 // These are sorted, so nothing after this can depend on the order of the services.
-fn changes_to(shares: [Share]) -> List<Change> {
+fn resizes_to(shares: [Share]) -> List<Resize> {
   proved require every share in shares { share.service.today is not none }
-  claim is_permutation(result, changes_needed(shares)) and is_in_redeploy_order(result)
+  claim is_permutation(result, resizes_needed(shares)) and is_in_redeploy_order(result)
   claim every share in shares { sort_key(share.service.name) returns _ }
 
-  changes = shares.map(share => {
+  resizes = shares.map(share => {
     Share { service, per_instance } = share
     from = service.today else panic("a blank has no rollout")
-    Change { service, from, to: per_instance, name_key: sort_key(service.name) }
+    Resize { service, from, to: per_instance, name_key: sort_key(service.name) }
   })
 
-  needed = changes.filter(change => change.from != change.to)
-  prove needed == changes_needed(shares)
+  needed = resizes.filter(resize => resize.from != resize.to)
+  prove needed == resizes_needed(shares)
   needed.sorted_by(redeploy_order)
 }
 
 // A rise always fits once the cuts are made, since the shares leave enough for any one deployment.
-fn steps_for(changes: [Change], pools_today: Int, limit: Limit) -> List<Step> {
-  proved require changes.size <= max_services and is_smallest_first(changes)
-  proved require ends_with_slack(changes, pools_today, limit)
+fn steps_for(resizes: [Resize], pools_today: Int, limit: Limit) -> List<Step> {
+  proved require resizes.size <= max_services and is_smallest_first(resizes)
+  proved require ends_with_slack(resizes, pools_today, limit)
     and 0 <= pools_today <= max_services * max_pool
   claim never panics
-  claim is_permutation(result.map(step => step.change), changes)
+  claim is_permutation(result.map(step => step.resize), resizes)
   claim is_safe(result, pools_today, limit) and has_true_figures(result, pools_today)
-  claim if changes.all_distinct(change => change.name_key) {
-    needs_restarts(changes, pools_today, limit, restart_count(result))
+  claim if resizes.all_distinct(resize => resize.name_key) {
+    needs_restarts(resizes, pools_today, limit, restart_count(result))
   }
 
-  cuts = changes.filter(change => change.is_cut())
-  rises = changes.filter(change => not change.is_cut())
+  cuts = resizes.filter(resize => resize.is_cut())
+  rises = resizes.filter(resize => not resize.is_cut())
   slack = limit - pools_today + cuts.sum(cut => cut.freed())
   choice = choose_restarts(cuts, slack)
   spec chosen = choice
@@ -131,35 +131,35 @@ fn steps_for(changes: [Change], pools_today: Int, limit: Limit) -> List<Step> {
   other_cuts = choice.redeployed.sorted_by(redeploy_order)
 
   prove is_permutation(restarts + other_cuts, cuts)
-  proof permutation_partition(changes, change => change.is_cut(), change => not change.is_cut())
-  prove restarts.size + other_cuts.size + rises.size == changes.size
+  proof permutation_partition(resizes, resize => resize.is_cut(), resize => not resize.is_cut())
+  prove restarts.size + other_cuts.size + rises.size == resizes.size
   proof fit_ignores_order(chosen.redeployed, other_cuts, slack)
   spec first = restarts
   spec second = other_cuts
 
   count = restarts.size
   steps = with_figures(restarts + other_cuts + rises, count, pools_today)
-  proof this_order_is_safe(steps, changes, first, second, pools_today, limit)
+  proof this_order_is_safe(steps, resizes, first, second, pools_today, limit)
   proof restarts_are_counted(steps, count)
-  proof no_order_does_better(changes, pools_today, limit, second.size)
+  proof no_order_does_better(resizes, pools_today, limit, second.size)
   steps
 }
 
-// The first `restarts` changes are restarts.
-fn with_figures(changes: [Change], restarts: Int, pools_today: Int) -> List<Step> {
-  proved require changes.size <= max_services and 0 <= pools_today <= max_services * max_pool
+// The first `restarts` resizes are restarts.
+fn with_figures(resizes: [Resize], restarts: Int, pools_today: Int) -> List<Step> {
+  proved require resizes.size <= max_services and 0 <= pools_today <= max_services * max_pool
   claim never panics
-  claim result.map(step => step.change) == changes
+  claim result.map(step => step.resize) == resizes
   claim every at in 0..result.size { (result[at].kind is :restart) == (at < restarts) }
   claim has_true_figures(result, pools_today)
 
   var steps = List<Step>(), pools = pools_today
-  for at, change in changes {
+  for at, resize in resizes {
     invariant pools == in_pools(pools_today, steps) and has_true_figures(steps, pools_today)
 
-    kind: Kind = if at < restarts { :restart } else { :redeploy(pools + change.new_total()) }
-    pools -= change.freed()
-    steps.push(Step { change, kind, pools_after: pools })
+    kind: Kind = if at < restarts { :restart } else { :redeploy(pools + resize.new_total()) }
+    pools -= resize.freed()
+    steps.push(Step { resize, kind, pools_after: pools })
   }
 
   steps

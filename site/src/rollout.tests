@@ -6,7 +6,7 @@ import ./plan { Plan, sample }
 fn planned_steps(services: [Service], limit: Limit) -> List<ModelStep> {
   :planned(_, steps) = roll_out(services, limit) else panic("there's no rollout")
   steps.map(step => {
-    Change { service, from, to, .. } = step.change
+    Resize { service, from, to, .. } = step.resize
     peak = if step.kind is :redeploy(most) { some(most) } else { none }
     ModelStep {
       name: service.name,
@@ -97,7 +97,7 @@ test "the steps are those that trying every order finds" (pools: Pools, spare: S
 
 type Todays = List<Amount> where it.size <= 6
 
-// The model is too slow for many changes, so the other services already run their shares.
+// The model is too slow for many resizes, so the other services already run their shares.
 test "so are they on plans with numbers of every size" (outline: Outline, todays: Todays) {
   Plan { limit, services } = outline.plan()
   shares = by_hand.pool_sizes(services, limit) else panic("an outline's minimums fit")

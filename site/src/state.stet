@@ -3,10 +3,10 @@ import storage
 import extra/sortable { Move }
 import widgets/toasts
 import ./allocation { Allocation }
-import ./change { Change }
 import ./filling { allocate }
 import ./history { History }
 import ./plan { Plan, Setting, sample, written_sample }
+import ./resize { Resize }
 import ./rollout { roll_out }
 import ./service { Limit }
 
@@ -65,12 +65,12 @@ pub fn adjust(id: Int, setting: Setting) {
   save(next, subject: :service(id))
 }
 
-// Returns false if `change` is no longer the first step. Each mark is undone by itself.
-pub fn mark_done(change: Change) -> Bool {
+// Returns false if `resize` is no longer the first step. Each mark is undone by itself.
+pub fn mark_done(resize: Resize) -> Bool {
   var next = newest()
-  if not (@rollout is :planned(_, [first, ..]) and first.change == change) { return false }
+  if not (@rollout is :planned(_, [first, ..]) and first.resize == resize) { return false }
 
-  next.adjust(change.service.id, :today(change.to))
+  next.adjust(resize.service.id, :today(resize.to))
   save(next)
   true
 }
@@ -105,13 +105,13 @@ pub fn would_replace_own_work(linked: Plan) -> Bool { newest() != sample() and @
 
 pub fn open_linked(linked: Plan) { save(linked, is_kept: would_replace_own_work(linked)) }
 
-pub fn undo_change() {
+pub fn undo() {
   catch_up()
   if @history.undo(@current) is some(earlier) { @saved.set(earlier.written()) }
   @last_touch = none
 }
 
-pub fn redo_change() {
+pub fn redo() {
   catch_up()
   if @history.redo(@current) is some(later) { @saved.set(later.written()) }
   @last_touch = none

@@ -1,24 +1,24 @@
 // Lemmas for the claims in restarts.stet. In each, `kept` is the cuts that are to be redeployed.
 part of restarts
 
-spec fn frees_more_and_more(kept: [Change]) -> Bool {
+spec fn frees_more_and_more(kept: [Resize]) -> Bool {
   every j in 0..kept.size {
     kept[j].freed() > 0 and every i in 0..j { kept[i].freed() <= kept[j].freed() }
   }
 }
 
 // `kept` has at least as many redeploys as `other`, and that many of them free no more.
-spec fn beats(kept: [Change], other: [Change]) -> Bool {
+spec fn beats(kept: [Resize], other: [Resize]) -> Bool {
   other.size <= kept.size and freed_by(kept[..other.size]) <= freed_by(other)
 }
 
-spec fn is_unbeaten(kept: [Change], cuts: [Change], slack: Int) -> Bool {
-  every other: [Change] {
+spec fn is_unbeaten(kept: [Resize], cuts: [Resize], slack: Int) -> Bool {
+  every other: [Resize] {
     if is_an_option(other, cuts, slack) { beats(kept, other) }
   }
 }
 
-spec fn belongs_at(kept: [Change], place: Int, cut: Change) -> Bool {
+spec fn belongs_at(kept: [Resize], place: Int, cut: Resize) -> Bool {
   frees_more_and_more(kept)
     and cut.freed() > 0
     and 0 <= place <= kept.size
@@ -26,22 +26,22 @@ spec fn belongs_at(kept: [Change], place: Int, cut: Change) -> Bool {
     and (place == kept.size or cut.freed() <= kept[place].freed())
 }
 
-spec fn inserted(kept: [Change], place: Int, cut: Change) -> [Change] {
+spec fn inserted(kept: [Resize], place: Int, cut: Resize) -> [Resize] {
   kept[..place] + [cut] + kept[place..]
 }
 
-spec fn after_a_turn(kept: [Change], place: Int, cut: Change, slack: Int) -> [Change] {
+spec fn after_a_turn(kept: [Resize], place: Int, cut: Resize, slack: Int) -> [Resize] {
   longer = inserted(kept, place, cut)
   if freed_by(kept) + cut.freed() + cut.new_total() > slack { longer[..kept.size] } else { longer }
 }
 
-proof fn a_turn_keeps_order(kept: [Change], place: Int, cut: Change, slack: Int) {
+proof fn a_turn_keeps_order(kept: [Resize], place: Int, cut: Resize, slack: Int) {
   require belongs_at(kept, place, cut)
   claim frees_more_and_more(after_a_turn(kept, place, cut, slack))
 }
 
 // The first few free no more than they did, and one more adds no more than the new cut frees.
-proof fn inserting_lowers_sums(kept: [Change], place: Int, cut: Change, count: Int) {
+proof fn inserting_lowers_sums(kept: [Resize], place: Int, cut: Resize, count: Int) {
   require belongs_at(kept, place, cut) and 0 <= count <= kept.size
 
   spec longer = inserted(kept, place, cut)
@@ -59,7 +59,7 @@ proof fn inserting_lowers_sums(kept: [Change], place: Int, cut: Change, count: I
   }
 }
 
-proof fn a_turn_keeps_the_fit(kept: [Change], place: Int, cut: Change, slack: Int) {
+proof fn a_turn_keeps_the_fit(kept: [Resize], place: Int, cut: Resize, slack: Int) {
   require belongs_at(kept, place, cut) and all_fit(kept, slack)
   require kept.is_empty() or freed_by(kept) + cut.new_total() <= slack
 
@@ -86,14 +86,14 @@ proof fn a_turn_keeps_the_fit(kept: [Change], place: Int, cut: Change, slack: In
   }
 }
 
-proof fn a_turn_stays_unbeaten(kept: [Change], place: Int, cuts: [Change], slack: Int) {
+proof fn a_turn_stays_unbeaten(kept: [Resize], place: Int, cuts: [Resize], slack: Int) {
   require cuts.size > 0 and belongs_at(kept, place, cuts[0]) and is_unbeaten(kept, cuts[1..], slack)
   require every cut in cuts { cut.freed() > 0 and cut.new_total() >= cuts[0].new_total() }
 
   spec next = after_a_turn(kept, place, cuts[0], slack)
   claim is_unbeaten(next, cuts, slack)
 
-  prove every other: [Change] {
+  prove every other: [Resize] {
     if is_an_option(other, cuts, slack) { beats(next, other) }
   } by {
     if is_an_option(other, cuts, slack) { a_turn_beats(kept, place, cuts, slack, other) }
@@ -101,7 +101,7 @@ proof fn a_turn_stays_unbeaten(kept: [Change], place: Int, cuts: [Change], slack
 }
 
 // Without the new cut, `other` was an option before this turn, and so was beaten then.
-proof fn a_turn_beats(kept: [Change], place: Int, cuts: [Change], slack: Int, other: [Change]) {
+proof fn a_turn_beats(kept: [Resize], place: Int, cuts: [Resize], slack: Int, other: [Resize]) {
   require cuts.size > 0 and belongs_at(kept, place, cuts[0]) and is_unbeaten(kept, cuts[1..], slack)
   require every cut in cuts { cut.freed() > 0 and cut.new_total() >= cuts[0].new_total() }
   require is_an_option(other, cuts, slack)
@@ -128,7 +128,7 @@ proof fn a_turn_beats(kept: [Change], place: Int, cuts: [Change], slack: Int, ot
   }
 }
 
-proof fn fewer_still_fit(cuts: [Change], at: Int, slack: Int) {
+proof fn fewer_still_fit(cuts: [Resize], at: Int, slack: Int) {
   require 0 <= at < cuts.size and all_fit(cuts, slack) and every cut in cuts { cut.freed() > 0 }
   claim all_fit(cuts.without(at), slack)
 }

@@ -1,7 +1,7 @@
 // The rollout: what today's pools can open, and the steps from there to the shares.
 import icons { Icon }
 import widgets/toasts
-import ../change { Change }
+import ../resize { Resize }
 import ../rollout { Step }
 import ../state
 import ../wording
@@ -9,10 +9,10 @@ import ../wording
 // The next step's button comes up under the thumb, so it's off for longer than a double tap takes.
 const double_tap_gap = 600ms
 
-action mark_done(change: Change) {
+action mark_done(resize: Resize) {
   skip if running
 
-  if not state.mark_done(change) {
+  if not state.mark_done(resize) {
     toasts.show("The steps have just changed, so nothing was marked.", kind: :error)
   }
 
@@ -50,7 +50,7 @@ pub view Steps() {
         } else {
           <p class="caution">{wording.caution(steps)}</p>
           <ol>
-            for at, step in steps key step.change.service.id {
+            for at, step in steps key step.resize.service.id {
               <Instruction number={at + 1} step={step}/>
             }
           </ol>
@@ -72,22 +72,22 @@ view Instruction(number: Int, step: Step) {
     <b class="number">"{number}."</b>
     <p class="step">
       <b class.restart={step.kind == :restart}>{wording.verb(step.kind)}</b>
-      " " <b>{step.change.service.name}</b>
-      " " <b class="sizes">{wording.from_to(step.change.from, step.change.to)}</b>
+      " " <b>{step.resize.service.name}</b>
+      " " <b class="sizes">{wording.from_to(step.resize.from, step.resize.to)}</b>
       ", {wording.figures(step)}."
     </p>
     if step.is_outage() { <p class="outage">{wording.outage}</p> }
-    if number == 1 { <MarkDone change={step.change}/> }
+    if number == 1 { <MarkDone resize={step.resize}/> }
   </li>
 }
 
 // A press can itself enter a typed limit. The key keeps it from marking a size that wasn't shown.
-view MarkDone(change: Change) {
+view MarkDone(resize: Resize) {
   <button
-    key="{change.from} {change.to}"
+    key="{resize.from} {resize.to}"
     class="large primary"
     disabled={mark_done.running}
-    on.click={mark_done(change)}
+    on.click={mark_done(resize)}
   >
     <Icon name={icons.check}/>"Mark done"
   </button>
