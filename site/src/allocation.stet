@@ -15,7 +15,7 @@ part proofs/allocation
 pub data Turn { level: Int, takers: List<Share>, running: Int, held_back: Int }
 
 // `next` is none if everyone has all that they would like.
-pub data Allocation { shares: List<Share>, spare: Int, next: Turn? }
+pub data Allocation { shares: List<Share>, limit: Limit, spare: Int, next: Turn? }
 
 // What stopped a share from being larger.
 pub type Cap = met | at_minimum(Turn) | ahead(Turn) | next_in_line(Turn) | waiting(Turn)
@@ -26,7 +26,7 @@ pub fn Allocation.new(shares: [Share], limit: Limit) -> Allocation {
   require shares.size <= max_services
   claim never panics
 
-  Allocation { shares, spare: limit - peak(shares), next: next_turn(shares) }
+  Allocation { shares, limit, spare: limit - peak(shares), next: next_turn(shares) }
 }
 
 // The smallest share goes first, and then the one with the fewest instances.
@@ -101,7 +101,7 @@ pub proof fn every_reason_is_true(services: [Service], limit: Limit, shares: Lis
 
   spec allocation = Allocation(shares, limit)
 
-  claim allocation.shares == shares
+  claim allocation.shares == shares and allocation.limit == limit
   claim allocation.spare >= 0 and leaves_spare(shares, limit, allocation.spare)
   claim every share in shares { is_true_of(allocation.cap(share), share, allocation) }
 

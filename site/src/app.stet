@@ -12,11 +12,13 @@ import ./views/limit { LimitControl }
 import ./views/pools { Pools }
 import ./views/rules { Rules }
 import ./views/sending { LinkOffer, Sending }
-import ./views/shortfall { Shortfall }
+import ./views/shortfall { ShortfallPanel }
 import ./views/steps { Steps, StepsButton }
 import ./views/vessels { Vessels }
 
 view Page() {
+  live has_services = not state.current.services.is_empty()
+
   <div class="page light" on.mount={double_press.guard()}>
     <header>
       <h1><Icon name={icons.waves}/>"Waterline"</h1>
@@ -38,20 +40,23 @@ view Page() {
     <main on.mount={entry.watch_presses(element)}>
       <div class="overview">
         <LimitControl/>
-        if state.outcome is :short(missing) { <Shortfall missing={missing}/> }
-        if state.allocated is some(allocation) and not allocation.shares.is_empty() {
-          <Vessels allocation={allocation}/>
-          <Budget allocation={allocation} limit={state.current.limit}/>
+        match state.results.sharing {
+          _ if not @has_services => {}
+          :short(shortfall) => <ShortfallPanel shortfall={shortfall}/>
+          :shared(allocation) => {
+            <Vessels allocation={allocation}/>
+            <Budget allocation={allocation}/>
+          }
         }
       </div>
       <div class="details">
         <StepsButton/>
         <Pools/>
-        if not state.current.services.is_empty() { <Steps/> }
-        if state.allocated is some(allocation) and not allocation.shares.is_empty() {
-          <Deployments shares={allocation.shares} limit={state.current.limit}/>
+        if @has_services {
+          <Steps/>
+          if state.results.sharing is :shared(allocation) { <Deployments allocation={allocation}/> }
+          <Sending/>
         }
-        if not state.current.services.is_empty() { <Sending/> }
         <Rules/>
       </div>
     </main>

@@ -2,11 +2,11 @@
 import codec
 import json
 import ./allocation { Allocation }
-import ./filling { allocate }
 import ./names { has_distinct_names }
 import ./plan { Plan, WrittenPlan }
-import ./rollout { Step, roll_out }
-import ./share { Share, at_minimum, in_use, reserve }
+import ./results { Results, Shortfall }
+import ./rollout { Rollout, Step }
+import ./share { Share, in_use, reserve }
 import ./wording
 
 pub const link_prefix = "plan="
@@ -23,20 +23,24 @@ pub fn read_fragment(fragment: Str) -> Plan? {
 }
 
 pub fn summary(plan: Plan) -> Text {
-  match allocate(plan.services, plan.limit) {
-    :shared(shares) => allocation_summary(Allocation(shares, plan.limit), plan.limit)
-      + rollout_summary(plan)
-      + "\n\nPlease deploy one service at a time."
-    :short(missing) => "No pool sizes are safe: the limit is {wording.connections(missing)} short. "
-      + wording.shortfall(at_minimum(plan.services), plan.limit)
-      + rollout_summary(plan)
+  results = Results(plan)
+  rollout = rollout_summary(results.rollout, plan.limit)
+  match results.sharing {
+    :shared(allocation) =>
+      "{allocation_summary(allocation)}{rollout}\n\nPlease deploy one service at a time."
+    :short(shortfall) => "{shortfall_summary(shortfall)}{rollout}"
   }
 }
 
-fn allocation_summary(allocation: Allocation, limit: Int) -> Text {
-  shares = allocation.shares
+fn shortfall_summary(shortfall: Shortfall) -> Text {
+  "No pool sizes are safe: the limit is {wording.connections(shortfall.missing)} short. "
+    + wording.why_short(shortfall)
+}
+
+fn allocation_summary(allocation: Allocation) -> Text {
+  Allocation { shares, limit, spare, .. } = allocation
   var text = "Of the database's {wording.connections(limit)}: {in_use(shares).with_commas()} in "
-    + "pools, {reserve(shares).with_commas()} for a deploy, {allocation.spare.with_commas()} spare."
+    + "pools, {reserve(shares).with_commas()} for a deploy, {spare.with_commas()} spare."
   for share in shares {
     text.add("\n\n{headline(share)}\n{wording.explanation(allocation, share)}")
     text.add("\n{wording.room(allocation, share)}.")
@@ -50,12 +54,12 @@ fn headline(share: Share) -> Text {
     + "on {wording.instances(share.service.instances)}."
 }
 
-fn rollout_summary(plan: Plan) -> Text {
-  match roll_out(plan.services, plan.limit) {
+fn rollout_summary(rollout: Rollout, limit: Int) -> Text {
+  match rollout {
     :unknown(_) => ""
-    :short(pools_today) => "\n\n{wording.pools_today(pools_today, plan.limit)}"
+    :short(pools_today) => "\n\n{wording.pools_today(pools_today, limit)}"
     :planned(pools_today, steps) => {
-      var text = "\n\n{wording.pools_today(pools_today, plan.limit)}\n"
+      var text = "\n\n{wording.pools_today(pools_today, limit)}\n"
       text.add(if steps.is_empty() { wording.nothing_to_change } else { wording.caution(steps) })
       for at, step in steps { text.add("\n{at + 1}. {instruction(step)}") }
 

@@ -2,12 +2,10 @@
 import storage
 import extra/sortable { Move }
 import widgets/toasts
-import ./allocation { Allocation }
-import ./filling { allocate }
 import ./history { History }
 import ./plan { Plan, Setting, sample, written_sample }
 import ./resize { Resize }
-import ./rollout { roll_out }
+import ./results { Results }
 import ./service { Limit }
 
 // Changes to the limit, or to one service, are undone together if they come within this gap.
@@ -23,17 +21,7 @@ live saved = storage.slot("plan", written_sample, on.outside_change: forget_hist
 pub live current = @saved.value.mended()
 pub live can_undo = @history.can_undo()
 pub live can_redo = @history.can_redo()
-pub live outcome = allocate(@current.services, @current.limit)
-pub live rollout = roll_out(@current.services, @current.limit)
-
-// This is none if the minimums don't fit, so no view can show an allocation then.
-pub live allocated = if @outcome is :shared(shares) {
-  Allocation(shares, @current.limit)
-} else {
-  none
-}
-
-pub live shares = @allocated?.shares else []
+pub live results = Results(@current)
 
 // A tab that's asleep misses what others save, so call this before acting on the plan.
 pub fn catch_up() { @saved.read_again() }
@@ -68,7 +56,7 @@ pub fn adjust(id: Int, setting: Setting) {
 // Returns false if `resize` is no longer the first step. Each mark is undone by itself.
 pub fn mark_done(resize: Resize) -> Bool {
   var next = newest()
-  if not (@rollout is :planned(_, [first, ..]) and first.resize == resize) { return false }
+  if not (@results.rollout is :planned(_, [first, ..]) and first.resize == resize) { return false }
 
   next.adjust(resize.service.id, :today(resize.to))
   save(next)

@@ -1,5 +1,6 @@
 // The sentences that explain a result.
 import ./allocation { Allocation, Cap, Turn }
+import ./results { Shortfall }
 import ./rollout { Kind, Step }
 import ./service { Service, max_limit }
 import ./share { Share, costliest, in_use, peak, reserve }
@@ -88,8 +89,8 @@ pub fn connections(count: Int) -> Text { count.with_noun("connection", "connecti
 
 pub fn instances(count: Int) -> Text { count.with_noun("instance", "instances") }
 
-// Says where a shortfall comes from, given everyone at their minimum.
-pub fn shortfall(minimums: [Share], limit: Int) -> Text {
+pub fn why_short(shortfall: Shortfall) -> Text {
+  Shortfall { minimums, limit, .. } = shortfall
   largest = costliest(minimums)
   deployer = if largest.size > 1 { "any one of {names_of(largest)}" } else { names_of(largest) }
   "The minimums take {connections(in_use(minimums))}, and deploying {deployer} takes "

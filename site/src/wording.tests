@@ -2,6 +2,7 @@ import ./by_hand
 import ./filling { allocate }
 import ./helpers { Outline, Sketch, least_limit, services_of, sketched }
 import ./plan { Plan }
+import ./results { Results }
 import ./service { Limit }
 import ./share { at_minimum }
 
@@ -91,6 +92,10 @@ expect first_names(1) == "A"
 expect first_names(3) == "A, B and C"
 expect first_names(4) == "A, B and 2 others"
 
-expect shortfall(at_minimum(services_of([(200, 3, 9), (300, 2, 9), (1, 1, 1)])), 15)
-  == "The minimums take 1,201 connections, and deploying any one of A and B takes 600 more. "
-    + "That's 1,801, and the limit is 15."
+test "a shortfall names everyone who ties for the costliest deployment" {
+  plan = Plan { limit: 15, services: services_of([(200, 3, 9), (300, 2, 9), (1, 1, 1)]) }
+  :short(shortfall) = Results(plan).sharing else panic("the minimums fit")
+  expect why_short(shortfall)
+    == "The minimums take 1,201 connections, and deploying any one of A and B takes 600 more. "
+      + "That's 1,801, and the limit is 15."
+}

@@ -1,14 +1,14 @@
 // Bars that show how the limit is spent. The whole width of each is the limit.
 import ../allocation { Allocation }
-import ../share { Share, costliest, in_use, reserve }
+import ../share { costliest, in_use, reserve }
 import ../wording
 
-pub view Budget(allocation: Allocation, limit: Int) {
+pub view Budget(allocation: Allocation) {
   live running = in_use(allocation.shares)
   live held = reserve(allocation.shares)
 
   <section class="budget" aria-label="Where the connections go">
-    <Bar running={@running} doubled={@held} limit={limit}/>
+    <Bar running={@running} doubled={@held} limit={allocation.limit}/>
     <ul>
       <li><i class="running"></i><b>{@running.with_commas()}</b>" in pools"</li>
       <li><i class="doubled"></i><b>{@held.with_commas()}</b>" for a deploy"</li>
@@ -17,8 +17,10 @@ pub view Budget(allocation: Allocation, limit: Int) {
   </section>
 }
 
-pub view Deployments(shares: [Share], limit: Int) {
-  live running = in_use(shares)
+pub view Deployments(allocation: Allocation) {
+  live running = in_use(allocation.shares)
+
+  Allocation { shares, limit, .. } = allocation
 
   <section class="deployments">
     <h2>"If one of them redeploys"</h2>

@@ -21,7 +21,7 @@ var last_run: Run? = none
 // The sheet only answers for its own changes, so one from elsewhere starts the count again.
 live shares_before = match @last_run {
   some(run) if run.plan_after == state.current => run.shares_before
-  else => state.shares
+  else => state.results.shares()
 }
 
 pub fn open(id: Int) {
@@ -31,7 +31,7 @@ pub fn open(id: Int) {
 
 pub fn open_new() {
   state.catch_up()
-  before = copy state.shares
+  before = state.results.shares()
   @open_id = state.add_service()
   @last_run = Run { shares_before: before, plan_after: state.current }
 }
@@ -77,7 +77,7 @@ pub view Editor() {
       <div class="parts">
         <NameField key={id} service={service}/>
         <div aria-live="polite"><Result id={id}/></div>
-        <Effect others={wording.effect_on_others(id, @shares_before, state.shares)}/>
+        <Effect others={wording.effect_on_others(id, @shares_before, state.results.shares())}/>
         <div class="controls">
           <Numbers service={service}/>
           <footer>

@@ -27,7 +27,7 @@ pub view Pools() {
         <button class="link" on.click={clear()}>"Clear all"</button>
       }
     </div>
-    if not state.shares.is_empty() { <p class="assumes">{wording.room_assumes}</p> }
+    if not state.results.shares().is_empty() { <p class="assumes">{wording.room_assumes}</p> }
     <Sortable
       items={state.current.services}
       id={service => service.id}
@@ -70,12 +70,14 @@ view Pool(service: Service) {
 }
 
 pub view Result(id: Int) {
-  if state.outcome is :short(missing) {
-    <p class="no-size">"No pool size: the limit is {wording.connections(missing)} short."</p>
-  }
-  if state.allocated is some(allocated)
-      and allocated.shares.first_where(it => it.service.id == id) is some(share) {
-    <PoolSize allocation={allocated} share={share}/>
+  match state.results.sharing {
+    :short(shortfall) => <p class="no-size">
+      "No pool size: the limit is {wording.connections(shortfall.missing)} short."
+    </p>
+    :shared(allocation) => {
+      share = allocation.shares.first_where(it => it.service.id == id) else return
+      <PoolSize allocation={allocation} share={share}/>
+    }
   }
 }
 

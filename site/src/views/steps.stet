@@ -27,7 +27,7 @@ fn go_to_rollout() {
 }
 
 pub view StepsButton() {
-  if state.rollout is :planned(_, steps) and not steps.is_empty() {
+  if state.results.rollout is :planned(_, steps) and not steps.is_empty() {
     <button class="large to-rollout" on.click={go_to_rollout()}>
       "Rollout: {steps.size.with_noun("step")}"<Icon name={icons.arrow_down}/>
     </button>
@@ -37,7 +37,7 @@ pub view StepsButton() {
 pub view Steps() {
   <section id="rollout" class="rollout" aria-label="The rollout" tabindex="-1">
     <h2>"The rollout"</h2>
-    match state.rollout {
+    match state.results.rollout {
       :unknown(blank) => <p class="remark">{wording.blanks(blank)}</p>
       :short(pools_today) => {
         <PoolsToday total={pools_today}/>
