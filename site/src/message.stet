@@ -59,17 +59,15 @@ fn rollout_summary(rollout: Rollout, limit: Int) -> Text {
     :unknown(_) => ""
     :short(pools_today) => "\n\n{wording.pools_today(pools_today, limit)}"
     :planned(pools_today, steps) => {
-      var text = "\n\n{wording.pools_today(pools_today, limit)}\n"
-      text.add(if steps.is_empty() { wording.nothing_to_change } else { wording.caution(steps) })
-      for at, step in steps { text.add("\n{at + 1}. {instruction(step)}") }
+      var text = "\n\n{wording.pools_today(pools_today, limit)}\n{wording.before_steps(steps)}"
+      for at, step in steps { text.add("\n{at + 1}. {step_summary(step)}") }
 
       text
     }
   }
 }
 
-fn instruction(step: Step) -> Text {
-  sizes = wording.from_to(step.resize.from, step.resize.to)
-  text = "{wording.verb(step.kind)} {step.resize.service.name} {sizes}, {wording.figures(step)}."
+fn step_summary(step: Step) -> Text {
+  text = wording.instruction(step).map(phrase => phrase.text).join("")
   if step.is_outage() { "{text} {wording.outage}" } else { text }
 }

@@ -1,7 +1,7 @@
 // The sentences that explain a result.
 import ./allocation { Allocation, Cap, Turn }
 import ./results { Shortfall }
-import ./rollout { Kind, Step }
+import ./rollout { Step }
 import ./service { Service, max_limit }
 import ./share { Share, costliest, in_use, peak, reserve }
 import ./water { limit_for_one_more }
@@ -112,18 +112,9 @@ pub fn effect_on_others(id: Int, before: [Share], after: [Share]) -> List<Moved>
 }
 
 // Without a word between them, a right-to-left name would turn the figures round.
-pub fn from_to(from: Int, to: Int) -> Text { "from {from} to {to}" }
+fn from_to(from: Int, to: Int) -> Text { "from {from} to {to}" }
 
-pub const nothing_to_change = "Nothing needs to change: every service already runs its share."
-pub const outage = "It has only one instance, so this is an outage."
-
-// The page can't know what's running, so this goes before any steps.
-pub fn caution(steps: [Step]) -> Text {
-  text = "These steps assume that the instances entered here are those running now. "
-    + "First stop any that were taken out of the plan."
-  if not steps.any(step => step.kind == :restart) { return text }
-  "{text} A restart is an outage if only one is running."
-}
+// The rest of these are about the rollout.
 
 // This names every one, since each has to be filled in.
 pub fn blanks(services: [Service]) -> Text {
@@ -137,15 +128,53 @@ pub fn pools_today(total: Int, limit: Int) -> Text {
   "{start}, which is {(total - limit).with_commas()} over the limit."
 }
 
-pub table verb(kind: Kind) -> Text {
-  :restart     => "Restart"
-  :redeploy(_) => "Redeploy"
+pub const no_steps_while_short = "There are no steps until the minimums fit."
+
+// The page can't know what's running, so a caution goes before any steps.
+pub fn before_steps(steps: [Step]) -> Text {
+  if steps.is_empty() {
+    return "Nothing needs to change: every service already runs its share."
+  }
+
+  text = "These steps assume that the instances entered here are those running now. "
+    + "First stop any that were taken out of the plan."
+  if not steps.any(step => step.kind == :restart) { return text }
+  "{text} A restart is an outage if only one is running."
 }
 
-pub fn figures(step: Step) -> Text {
+// How the page sets off a piece of a sentence. The summary has only its text.
+pub type Emphasis = plain | bold | warning | unbroken
+
+pub data Phrase { text: Text, emphasis: Emphasis = :plain }
+
+pub fn instruction(step: Step) -> List<Phrase> {
   leaving = "leaving {step.pools_after.with_commas()} in pools"
-  match step.kind {
-    :restart => leaving
-    :redeploy(most) => "peaking at {most.with_commas()} and {leaving}"
+  (verb, figures) = match step.kind {
+    :restart => (Phrase { text: "Restart", emphasis: :warning }, leaving)
+    :redeploy(most) => (
+      Phrase { text: "Redeploy", emphasis: :bold },
+      "peaking at {most.with_commas()} and {leaving}",
+    )
   }
+
+  [
+    verb,
+    Phrase { text: " " },
+    Phrase { text: step.resize.service.name, emphasis: :bold },
+    Phrase { text: " " },
+    Phrase { text: from_to(step.resize.from, step.resize.to), emphasis: :unbroken },
+    Phrase { text: ", {figures}." },
+  ]
 }
+
+pub const outage = "It has only one instance, so this is an outage."
+
+pub const kinds_of_step = "Take one step at a time. A redeploy overlaps old and new instances, so "
+  + "it needs room. A restart needs none, but leaves the service short-handed, so it's a last "
+  + "resort for a cut."
+
+pub const order_of_steps = "There are as few restarts as is safe, chosen to free the most, and "
+  + "they go first, led by the one that frees the most. Then come the other cuts, and then the "
+  + "rises, each by smallest new total. Ties go by name."
+
+pub const steps_changed = "The steps have just changed, so nothing was marked."

@@ -3,7 +3,7 @@
 .to-rollout { margin-bottom: -1.25rem }
 .pools-today, .remark, li { font-size: 1.05rem; line-height: 1.35 }
 .pools-today, .settled, .outage { font-weight: 700 }
-.over, .restart { color: var(--short) }
+.over, .warned { color: var(--short) }
 .caution { font-size: 1rem; line-height: 1.25 }
 .settled { color: var(--met) }
 
@@ -22,7 +22,7 @@ li {
 li > :nth-child(n + 3) { grid-column: 1 / -1 }
 b { font-weight: 800 }
 .number { color: var(--deep) }
-.sizes { white-space: nowrap }
+.unbroken { white-space: nowrap }
 
 .outage {
   padding: 0.4rem 0.7rem;

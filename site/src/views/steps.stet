@@ -12,9 +12,7 @@ const double_tap_gap = 600ms
 action mark_done(resize: Resize) {
   skip if running
 
-  if not state.mark_done(resize) {
-    toasts.show("The steps have just changed, so nothing was marked.", kind: :error)
-  }
+  if not state.mark_done(resize) { toasts.show(wording.steps_changed, kind: :error) }
 
   await next_draw()
   await sleep(double_tap_gap)
@@ -41,14 +39,14 @@ pub view Steps() {
       :unknown(blank) => <p class="remark">{wording.blanks(blank)}</p>
       :short(pools_today) => {
         <PoolsToday total={pools_today}/>
-        <p class="remark">"There are no steps until the minimums fit."</p>
+        <p class="remark">{wording.no_steps_while_short}</p>
       }
       :planned(pools_today, steps) => {
         <PoolsToday total={pools_today}/>
-        if steps.is_empty() {
-          <p class="remark settled">{wording.nothing_to_change}</p>
-        } else {
-          <p class="caution">{wording.caution(steps)}</p>
+        <p class={if steps.is_empty() { "remark settled" } else { "caution" }}>
+          {wording.before_steps(steps)}
+        </p>
+        if not steps.is_empty() {
           <ol>
             for at, step in steps key step.resize.service.id {
               <Instruction number={at + 1} step={step}/>
@@ -57,7 +55,10 @@ pub view Steps() {
         }
       }
     }
-    <Method/>
+    <div class="method">
+      <p>{wording.kinds_of_step}</p>
+      <p>{wording.order_of_steps}</p>
+    </div>
   </section>
 }
 
@@ -71,10 +72,14 @@ view Instruction(number: Int, step: Step) {
   <li>
     <b class="number">"{number}."</b>
     <p class="step">
-      <b class.restart={step.kind == :restart}>{wording.verb(step.kind)}</b>
-      " " <b>{step.resize.service.name}</b>
-      " " <b class="sizes">{wording.from_to(step.resize.from, step.resize.to)}</b>
-      ", {wording.figures(step)}."
+      for at, phrase in wording.instruction(step) key at {
+        match phrase.emphasis {
+          :plain => "{phrase.text}"
+          :bold => <b>{phrase.text}</b>
+          :warning => <b class="warned">{phrase.text}</b>
+          :unbroken => <b class="unbroken">{phrase.text}</b>
+        }
+      }
     </p>
     if step.is_outage() { <p class="outage">{wording.outage}</p> }
     if number == 1 { <MarkDone resize={step.resize}/> }
@@ -91,18 +96,4 @@ view MarkDone(resize: Resize) {
   >
     <Icon name={icons.check}/>"Mark done"
   </button>
-}
-
-view Method() {
-  <div class="method">
-    <p>
-      "Take one step at a time. A redeploy overlaps old and new instances, so it needs room. A "
-      "restart needs none, but leaves the service short-handed, so it's a last resort for a cut."
-    </p>
-    <p>
-      "There are as few restarts as is safe, chosen to free the most, and they go first, led by the "
-      "one that frees the most. Then come the other cuts, and then the rises, each by smallest new "
-      "total. Ties go by name."
-    </p>
-  </div>
 }
