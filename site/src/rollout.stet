@@ -126,23 +126,10 @@ fn steps_for(resizes: [Resize], pools_today: Int, limit: Limit) -> List<Step> {
   rises = resizes.filter(resize => not resize.is_cut())
   slack = limit - pools_today + cuts.sum(cut => cut.freed())
   choice = choose_restarts(cuts, slack)
-  spec chosen = choice
   restarts = choice.restarted.sorted_by(restart_order)
   other_cuts = choice.redeployed.sorted_by(redeploy_order)
-
-  prove is_permutation(restarts + other_cuts, cuts)
-  proof permutation_partition(resizes, resize => resize.is_cut(), resize => not resize.is_cut())
-  prove restarts.size + other_cuts.size + rises.size == resizes.size
-  proof fit_ignores_order(chosen.redeployed, other_cuts, slack)
-  spec first = restarts
-  spec second = other_cuts
-
-  count = restarts.size
-  steps = with_figures(restarts + other_cuts + rises, count, pools_today)
-  proof this_order_is_safe(steps, resizes, first, second, pools_today, limit)
-  proof restarts_are_counted(steps, count)
-  proof no_order_does_better(resizes, pools_today, limit, second.size)
-  steps
+  proof this_order_is_best(resizes, restarts, other_cuts, pools_today, limit)
+  with_figures(restarts + other_cuts + rises, restarts.size, pools_today)
 }
 
 // The first `restarts` resizes are restarts.

@@ -32,11 +32,6 @@ proof fn shares_leave_slack(services: [Service], shares: List<Share>, limit: Lim
   resizes_add_up(shares)
 }
 
-proof fn fit_ignores_order(cuts: [Resize], reordered: [Resize], slack: Int) {
-  require is_permutation(cuts, reordered) and all_fit(cuts, slack)
-  claim all_fit(reordered, slack)
-}
-
 proof fn pools_lose_what_is_freed(steps: [Step], at_first: Int) {
   claim in_pools(at_first, steps) == at_first - freed_by(steps.map(step => step.resize))
 
@@ -76,6 +71,12 @@ proof fn a_redeploy_fits(
   }
 }
 
+// `steps` make the resizes in this order, and just the first `restarts` of them are restarts.
+spec fn follows(steps: [Step], order: [Resize], restarts: Int) -> Bool {
+  steps.map(step => step.resize) == order
+    and every at in 0..steps.size { (steps[at].kind is :restart) == (at < restarts) }
+}
+
 proof fn this_order_is_safe(
   steps: [Step],
   resizes: [Resize],
@@ -88,8 +89,7 @@ proof fn this_order_is_safe(
   spec rises = resizes.filter(resize => not resize.is_cut())
   spec order = restarts + other_cuts + rises
 
-  require steps.map(step => step.resize) == order and is_permutation(restarts + other_cuts, cuts)
-  require every at in 0..steps.size { (steps[at].kind is :restart) == (at < restarts.size) }
+  require follows(steps, order, restarts.size) and is_permutation(restarts + other_cuts, cuts)
   require ends_with_slack(resizes, at_first, limit)
   require is_smallest_first(other_cuts) and all_fit(other_cuts, limit - at_first + freed_by(cuts))
 
@@ -225,6 +225,49 @@ proof fn no_order_does_better(resizes: [Resize], at_first: Int, limit: Int, most
   } by {
     if is_permutation(other.map(step => step.resize), resizes) and is_safe(other, at_first, limit) {
       a_safe_order_is_an_option(other, resizes, at_first, limit)
+    }
+  }
+}
+
+// The order that `steps_for` takes is safe, and no safe one has fewer restarts.
+proof fn this_order_is_best(
+  resizes: [Resize],
+  restarts: [Resize],
+  other_cuts: [Resize],
+  at_first: Int,
+  limit: Int,
+) {
+  spec cuts = resizes.filter(resize => resize.is_cut())
+  spec order = restarts + other_cuts + resizes.filter(resize => not resize.is_cut())
+  spec slack = limit - at_first + freed_by(cuts)
+
+  require ends_with_slack(resizes, at_first, limit)
+  require is_permutation(restarts + other_cuts, cuts) and is_smallest_first(other_cuts)
+  require all_fit(other_cuts, slack) and every other: [Resize] {
+    if is_an_option(other, cuts, slack) { other.size <= other_cuts.size }
+  }
+
+  claim is_permutation(order, resizes)
+  claim every steps: [Step] {
+    if follows(steps, order, restarts.size) {
+      is_safe(steps, at_first, limit) and restart_count(steps) == restarts.size
+    }
+  }
+
+  claim if resizes.all_distinct(resize => resize.name_key) {
+    needs_restarts(resizes, at_first, limit, restarts.size)
+  }
+
+  permutation_partition(resizes, resize => resize.is_cut(), resize => not resize.is_cut())
+  no_order_does_better(resizes, at_first, limit, other_cuts.size)
+  prove every steps: [Step] {
+    if follows(steps, order, restarts.size) {
+      is_safe(steps, at_first, limit) and restart_count(steps) == restarts.size
+    }
+  } by {
+    if follows(steps, order, restarts.size) {
+      this_order_is_safe(steps, resizes, restarts, other_cuts, at_first, limit)
+      restarts_are_counted(steps, restarts.size)
     }
   }
 }
