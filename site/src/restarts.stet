@@ -50,6 +50,8 @@ pub fn choose_restarts(cuts: [Resize], slack: Int) -> Choice {
     invariant yet_to_free == freed_by(redeployed) and frees_more_and_more(redeployed)
     invariant redeployed.is_empty() or at == 0 or yet_to_free + cuts[at - 1].new_total() <= slack
     invariant 0 <= yet_to_free <= (cuts.size - at) * max_pool
+
+    // The redeploys so far are safe, and no other choice among these cuts does better.
     invariant all_fit(redeployed, slack)
     invariant is_unbeaten(redeployed, cuts[at..], slack)
 

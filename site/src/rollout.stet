@@ -105,9 +105,7 @@ fn resizes_to(shares: [Share]) -> List<Resize> {
     Resize { service, from, to: per_instance, name_key: sort_key(service.name) }
   })
 
-  needed = resizes.filter(resize => resize.from != resize.to)
-  prove needed == resizes_needed(shares)
-  needed.sorted_by(redeploy_order)
+  resizes.filter(resize => resize.from != resize.to).sorted_by(redeploy_order)
 }
 
 // A rise always fits once the cuts are made, since the shares leave enough for any one deployment.

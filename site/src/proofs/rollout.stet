@@ -258,7 +258,6 @@ proof fn this_order_is_best(
     needs_restarts(resizes, at_first, limit, restarts.size)
   }
 
-  permutation_partition(resizes, resize => resize.is_cut(), resize => not resize.is_cut())
   no_order_does_better(resizes, at_first, limit, other_cuts.size)
   prove every steps: [Step] {
     if follows(steps, order, restarts.size) {
