@@ -15,7 +15,9 @@
   --met: #075c36;
   --short: #a30f1c;
   --reserve: repeating-linear-gradient(135deg, #ffc53d 0 6px, #a86400 6px 8px);
-  --thumb: clamp(2.75rem, 14vw, 3.25rem);
+
+  /* No control is smaller than this either way. It's 44 pixels. */
+  --thumb: 2.75rem;
 
   /* This keeps whatever has the focus from hiding behind the limit's control. */
   scroll-padding-bottom: 10rem;
@@ -57,12 +59,13 @@ button.large.primary { border-color: var(--deep); background: var(--deep) }
 .toasts { --toasts-inset: var(--toasts-top, 4rem) 1rem auto auto; width: min(100vw - 2rem, 26rem) }
 .toasts:popover-open { display: flex; flex-direction: column-reverse }
 .toast { width: 100%; border: 2px solid var(--ink); font-size: 1rem; font-weight: 700 }
-.toast button { flex: none; min-width: 2.75rem; min-height: 2.75rem; color: var(--ink) }
+.toast button { flex: none; min-width: var(--thumb); min-height: var(--thumb); color: var(--ink) }
 .toast kbd { display: none }
 
 /* Stet draws the notice of a failed save. It goes at the top too, and the toasts make way. */
 #notices { inset: 4rem 1rem auto auto; width: min(100vw - 2rem, 26rem); margin: 0; padding: 0 }
-#notices button { flex: none; min-width: 2.75rem; min-height: 2.75rem; margin: 0; padding: 0 0.4rem }
+#notices button { flex: none; min-width: var(--thumb); min-height: var(--thumb) }
+#notices button { margin: 0; padding: 0 0.4rem }
 .editor #notices { top: 0.5rem }
 .toasts.below-notice { --toasts-top: 9rem }
 

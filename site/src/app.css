@@ -12,7 +12,7 @@ header {
 header p { grid-column: 1 / -1; color: var(--soft-ink); font-size: 0.95rem }
 h1 { display: flex; align-items: center; gap: 0.4rem; color: var(--deep); font-size: 1.7rem }
 .history { display: flex; gap: 0.4rem }
-.history button { min-width: 2.75rem; min-height: 2.75rem; padding-inline: 0.7rem }
+.history button { min-width: var(--thumb); min-height: var(--thumb); padding-inline: 0.7rem }
 
 main, .overview, .details {
   display: grid;

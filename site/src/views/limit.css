@@ -14,7 +14,7 @@
 input {
   display: block;
   width: 100%;
-  height: 2.75rem;
+  height: var(--thumb);
   margin: 0;
   appearance: none;
   cursor: pointer;

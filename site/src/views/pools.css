@@ -8,7 +8,7 @@
 }
 
 .assumes { color: var(--soft-ink); line-height: 1.35 }
-.heading button { min-height: 2.75rem; color: var(--deep); font-weight: 700 }
+.heading button { min-height: var(--thumb); color: var(--deep); font-weight: 700 }
 
 /* A sortable row has no box of its own here, and its handle sits in the corner of the card. */
 .pools :global(.sortable) { gap: 0.75rem }
@@ -25,10 +25,10 @@
   position: absolute;
   top: 0.8rem;
   left: 0.2rem;
-  width: 2.75rem;
-  height: 2.75rem;
+  width: var(--thumb);
+  height: var(--thumb);
   margin: 0;
-  padding: calc(1.375rem - 9px) calc(1.375rem - 6px);
+  padding: calc(var(--thumb) / 2 - 9px) calc(var(--thumb) / 2 - 6px);
   color: var(--ink);
 }
 
