@@ -1,5 +1,12 @@
+/* The widths of the page and its columns come from layout.stet, since the vessels need them too. */
+
 /* The padding at the bottom keeps the end of the page clear of the limit's control. */
-.page { max-width: 40rem; margin-inline: auto; padding: 0.75rem 1rem 11rem; color: var(--ink) }
+.page {
+  max-width: var(--one-column-width);
+  margin-inline: auto;
+  padding: 0.75rem var(--one-column-padding) 11rem;
+  color: var(--ink);
+}
 
 header {
   display: grid;
@@ -27,11 +34,12 @@ main, .overview { gap: 1.25rem }
   h1 { font-size: 1.35rem }
 }
 
+/* This is `two_columns_from` in layout.stet, and layout.tests checks that they agree. */
 @media (min-width: 60rem) {
-  .page { max-width: 78rem; padding: 1.5rem 2rem 4rem }
+  .page { max-width: var(--two-columns-width); padding: 1.5rem var(--two-columns-padding) 4rem }
   header { margin-bottom: 1.5rem }
   h1 { font-size: 2.1rem }
-  main { grid-template-columns: repeat(2, minmax(0, 1fr)); gap: 3rem }
+  main { grid-template-columns: repeat(2, minmax(0, 1fr)); gap: var(--between-columns) }
   .overview { --vessel-height: clamp(9rem, 100vh - 38rem, 20rem) }
 }
 

@@ -4,6 +4,7 @@ import notices
 import widgets/dialog
 import widgets/toasts
 import ./double_press
+import ./layout
 import ./state
 import ./views/budget { Budget, Deployments }
 import ./views/editor { Editor }
@@ -19,7 +20,15 @@ import ./views/vessels { Vessels }
 view Page() {
   live has_services = not state.current.services.is_empty()
 
-  <div class="page light" on.mount={double_press.guard()}>
+  <div
+    class="page light"
+    style.--one-column-width="{layout.one_column.width}rem"
+    style.--one-column-padding="{layout.one_column.padding}rem"
+    style.--two-columns-width="{layout.two_columns.width}rem"
+    style.--two-columns-padding="{layout.two_columns.padding}rem"
+    style.--between-columns="{layout.between_columns}rem"
+    on.mount={double_press.guard()}
+  >
     <header>
       <h1><Icon name={icons.waves}/>"Waterline"</h1>
       <div class="history">

@@ -2,6 +2,7 @@
 import icons { Icon }
 import page
 import ../allocation { Allocation }
+import ../layout { column_width }
 import ../share { Share }
 import ./editor
 
@@ -22,7 +23,7 @@ pub view Vessels(allocation: Allocation) {
   live count = allocation.shares.size
 
   // If they don't all fit, a whole number of them fills the width, so the edge cuts no figure.
-  live in_sight = min(max(picture_width(@window_width) / least_width(allocation.shares), 1), @count)
+  live in_sight = min(max(column_width(@window_width) / least_width(allocation.shares), 1), @count)
   live to_the_left = min(@scrolled_past, @count - @in_sight)
   live to_the_right = @count - @in_sight - @to_the_left
 
@@ -124,11 +125,6 @@ view Vessel(share: Share, top: Int) {
     </span>
     <span class="name">{@service.name}</span>
   </button>
-}
-
-// The width that app.css gives the picture. Measuring it would move every page test to Chromium.
-fn picture_width(window_width: Int) -> Int {
-  if window_width < 960 { min(window_width, 640) - 32 } else { min(window_width, 1_248) / 2 - 56 }
 }
 
 fn least_width(shares: [Share]) -> Int {
