@@ -55,19 +55,47 @@ button.large.primary { border-color: var(--deep); background: var(--deep) }
 .confirm-buttons button { min-height: 3rem }
 .confirm-buttons .danger { border-color: var(--short); background: var(--short); color: #fff }
 
-/* Toasts go at the top, clear of the controls. A new one goes below, so that no other moves. */
-.toasts { --toasts-inset: var(--toasts-top, 4rem) 1rem auto auto; width: min(100vw - 2rem, 26rem) }
+/* Toasts, and Stet's notice of a failed save, share the top right corner, clear of the controls. */
+:root {
+  --corner-top: 4rem;
+  --corner-side: 1rem;
+  --corner-width: min(100vw - 2 * var(--corner-side), 26rem);
+
+  /* This is how much of the corner the notice takes while it shows. The toasts go below that. */
+  --notice-space: 5rem;
+  --corner-taken: 0rem;
+}
+
+.toasts {
+  --toasts-inset: calc(var(--corner-top) + var(--corner-taken)) var(--corner-side) auto auto;
+  width: var(--corner-width);
+}
+
+:root:has(#notices p) { --corner-taken: var(--notice-space) }
+
+/* A new toast goes below the others, so that none of them moves. */
 .toasts:popover-open { display: flex; flex-direction: column-reverse }
 .toast { width: 100%; border: 2px solid var(--ink); font-size: 1rem; font-weight: 700 }
 .toast button { flex: none; min-width: var(--thumb); min-height: var(--thumb); color: var(--ink) }
 .toast kbd { display: none }
 
-/* Stet draws the notice of a failed save. It goes at the top too, and the toasts make way. */
-#notices { inset: 4rem 1rem auto auto; width: min(100vw - 2rem, 26rem); margin: 0; padding: 0 }
-#notices button { flex: none; min-width: var(--thumb); min-height: var(--thumb) }
-#notices button { margin: 0; padding: 0 0.4rem }
+#notices {
+  inset: var(--corner-top) var(--corner-side) auto auto;
+  width: var(--corner-width);
+  margin: 0;
+  padding: 0;
+}
+
+#notices button {
+  flex: none;
+  min-width: var(--thumb);
+  min-height: var(--thumb);
+  margin: 0;
+  padding: 0 0.4rem;
+}
+
+/* Stet moves the notice into an open sheet. It goes higher there, to clear the sheet's numbers. */
 .editor #notices { top: 0.5rem }
-.toasts.below-notice { --toasts-top: 9rem }
 
 #notices p {
   display: flex;
@@ -85,11 +113,12 @@ button.large.primary { border-color: var(--deep); background: var(--deep) }
   line-height: 1.25;
 }
 
-/* Here the limit's control is at the top, and the sheet's controls can reach the top right. */
+/* Here the limit's control is at the top, and the sheet's controls can reach the top right. So the
+   notice leaves the corner to the toasts. */
 @media (min-width: 60rem), (max-height: 28rem) {
-  #notices { inset: auto auto 0.5rem 1rem }
+  :root { --notice-space: 0rem }
+  #notices { inset: auto auto 0.5rem var(--corner-side) }
   .editor #notices { bottom: auto; max-width: 50vw }
-  .toasts.below-notice { --toasts-top: initial }
 }
 
 :root:has(:modal) { overflow: hidden }

@@ -1,6 +1,5 @@
 import browser
 import icons { Icon }
-import notices
 import widgets/dialog
 import widgets/toasts
 import ./double_press
@@ -72,6 +71,6 @@ view Page() {
     <Editor/>
     <LinkOffer/>
     <dialog.ConfirmDialog/>
-    <toasts.ToastList class.below-notice={not notices.all.is_empty()}/>
+    <toasts.ToastList/>
   </div>
 }
