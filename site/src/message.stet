@@ -22,9 +22,8 @@ pub fn read_fragment(fragment: Str) -> Plan? {
   if has_distinct_names(written.services) { written.mended() } else { none }
 }
 
-pub fn summary(plan: Plan) -> Text {
-  results = Results(plan)
-  rollout = rollout_summary(results.rollout, plan.limit)
+pub fn summary(results: Results) -> Text {
+  rollout = rollout_summary(results.rollout, results.limit())
   match results.sharing {
     :shared(allocation) =>
       "{allocation_summary(allocation)}{rollout}\n\nPlease deploy one service at a time."

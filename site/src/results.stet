@@ -24,6 +24,13 @@ pub fn Results.new(plan: Plan) -> Results {
   Results { sharing, rollout: roll_out(services, limit) }
 }
 
+pub fn Results.limit(self) -> Limit {
+  match @sharing {
+    :short(shortfall) => shortfall.limit
+    :shared(allocation) => allocation.limit
+  }
+}
+
 // There are none during a shortfall.
 pub fn Results.shares(self) -> List<Share> {
   if @sharing is :shared(allocation) { allocation.shares } else { [] }

@@ -17,7 +17,7 @@ pub view Sending() {
     <p>
       "The summary has every pool size, its reason and any rollout. The link lets them try the numbers."
     </p>
-    <button class="large primary" on.click={copy_text("summary", message.summary(state.current))}>
+    <button class="large primary" on.click={copy_text("summary", message.summary(state.results))}>
       <Icon name={icons.clipboard}/>"Copy summary"
     </button>
     <button class="large" on.click={copy_text("link", link_to(state.current))}>
