@@ -1,5 +1,5 @@
 // The page as a whole. The tests of each view are beside it, in views/.
-import test_tabs { css, open_tab }
+import test_tabs { css, open_tab, wait }
 import ./page_helpers { enter, sizes }
 
 with test_tabs
@@ -32,6 +32,28 @@ test "the sample opens with each pool size and the reason for it" {
     "Gets 15 at a limit of 525",
   ]
   expect tab.texts(css(".marks small")) == ["Minimums fit at 112", "Everyone is full at 640"]
+}
+
+test "the README's example runs as shown" {
+  tab = open_tab("/")
+  for label in ["Clear all", "Remove all"] { tab.click(label) }
+  enter(tab, "Connection limit", "100")
+  for row in [["Web", "4", "2", "20", "15"], ["Jobs", "2", "1", "5", "2"]] {
+    tab.click("Add a service")
+    for at, label in ["Name", "Instances", "Needs at least", "Would like", "Runs today"] {
+      tab.type(label, row[at])
+    }
+
+    tab.click("Done")
+    wait(1s)
+  }
+
+  expect tab.texts(css(".pool .size")) == ["11 per instance", "5 per instance"]
+  expect tab.texts(css(".budget li")) == ["54 in pools", "44 for a deploy", "2 spare"]
+  expect tab.texts(css(".step")) == [
+    "Restart Web from 15 to 11, leaving 48 in pools.",
+    "Redeploy Jobs from 2 to 5, peaking at 58 and leaving 54 in pools.",
+  ]
 }
 
 test "if the minimums don't fit, there's a shortfall and no allocation" {
