@@ -5,7 +5,7 @@ import ./plan { Plan, sample }
 
 with test_tabs
 
-test "a run of taps is one step to undo, and a pause starts another" {
+test "a run of taps is undone together, and a pause starts another run" {
   tab = open_tab("/")
   expect tab.is_disabled("Undo") and tab.is_disabled("Redo")
   for _ in 0..3 { tab.click("Increase Connection limit") }
