@@ -10,7 +10,13 @@
 strong { font-size: 1.05rem; font-weight: 800 }
 .pending { color: var(--short); font-weight: 700 }
 
-button, .digits { flex: none; height: var(--stepper-size); padding: 0; border: 2px solid var(--ink) }
+button, .digits {
+  flex: none;
+  height: var(--stepper-size);
+  padding: 0;
+  border: 2px solid var(--ink);
+}
+
 button { width: var(--stepper-size); background: var(--ink); color: #fff }
 button:active { background: var(--water) }
 button :global(svg) { width: 1.5rem; height: 1.5rem; stroke-width: 3 }
